@@ -1,0 +1,117 @@
+// A yard is the work that a panel needs, and the painters who do it. It's read from text.
+
+// Each painter is a thread, and the runtime starts at most this many.
+pub const max_painters = 256
+
+pub type Positive = Int where it >= 1
+pub type Seconds = Int where it >= 0
+
+// A stage is done in steps of `step_units` each, and a step can't be interrupted.
+pub data Stage { name: Text, units: Positive, step_units: Positive = 1 }
+  where units % step_units == 0
+
+// A pace is the seconds that a unit of work takes. There's one for each stage.
+pub data Painter { name: Text, paces: List<Positive> }
+
+// `walk` is the time that it takes to walk back past one unit of work.
+pub data Yard { stages: List<Stage>, painters: List<Painter>, walk: Seconds }
+  where stages.size >= 1,
+    1 <= painters.size <= max_painters,
+    every painter in painters { painter.paces.size == stages.size }
+
+pub table Problem   | message: LogLine {
+  unknown_line      | "expected a line that starts with stage, painter or walk"
+  bad_stage         | "expected `stage NAME UNITS` or `stage NAME UNITS in steps of UNITS`"
+  bad_painter       | "expected `painter NAME SECONDS`, with one number or one for each stage"
+  bad_walk          | "expected `walk SECONDS`, with a whole number that's 0 or more"
+  bad_number        | "expected a whole number from 1 to 2^63 - 1"
+  bad_name          | "a name can't have a comma or a control character"
+  uneven_steps      | "the stage's units don't divide into steps of that size"
+  same_name         | "there's already a painter of that name"
+  second_walk       | "there's already a walk line"
+  too_many_painters | "each painter is a thread, and there can be at most 256"
+  no_stages         | "the yard has no stages"
+  no_painters       | "the yard has no painters"
+}
+
+pub data Invalid { problem: Problem, line_number: Int? = none }
+
+// The lines that have been read so far. Painters can come before stages, so their paces are only
+// matched to the stages at the end.
+type Draft { stages: List<Stage> = [], painters: List<ListedPainter> = [], walk: Seconds? = none }
+data ListedPainter { name: Text, paces: List<Positive>, line_number: Int }
+
+pub fn Yard.parse(text: Str) -> Yard {
+  var draft = Draft {}
+  for index, line in text.trim_prefix("\u{feff}").lines() {
+    line_number = index + 1
+    (content, _) = line.cut('#')
+    draft.add(content.words().list(), line_number) catch problem {
+      fail Invalid { problem, line_number }
+    }
+  }
+
+  draft.finish()
+}
+
+fn Draft.add(edit self, words: [Str], line_number: Int) {
+  match words {
+    [] => {}
+    ["stage", name, units] => @stages.push(parse_stage(name, units, "1"))
+    ["stage", name, units, "in", "steps", "of", step_units] =>
+      @stages.push(parse_stage(name, units, step_units))
+    ["stage", ..] => fail Problem.bad_stage
+    ["painter", name, _, ..] => {
+      if @painters.any(painter => painter.name == name) { fail Problem.same_name }
+      if @painters.size == max_painters { fail Problem.too_many_painters }
+      paces = words[2..].map(word => parse_positive(word))
+      @painters.push(ListedPainter { name: parse_name(name), paces, line_number })
+    }
+    ["painter", ..] => fail Problem.bad_painter
+    ["walk", seconds] => {
+      if @walk is not none { fail Problem.second_walk }
+      number = seconds.to_int() else fail Problem.bad_walk
+      walk = Seconds.of(number) else fail Problem.bad_walk
+      @walk = walk
+    }
+    ["walk", ..] => fail Problem.bad_walk
+    else => fail Problem.unknown_line
+  }
+}
+
+fn Draft.finish(self) -> Yard {
+  if @stages.is_empty() { fail Invalid { problem: :no_stages } }
+  if @painters.is_empty() { fail Invalid { problem: :no_painters } }
+  painters = @painters.map(listed => listed.for_stages(@stages.size))
+  Yard { stages: @stages, painters, walk: @walk else 0 }
+}
+
+fn ListedPainter.for_stages(self, stage_count: Size) -> Painter {
+  if @paces is [pace] {
+    return Painter { name: @name, paces: List.filled(stage_count, pace) }
+  }
+
+  if @paces.size != stage_count {
+    fail Invalid { problem: :bad_painter, line_number: @line_number }
+  }
+
+  Painter { name: @name, paces: @paces }
+}
+
+fn parse_stage(name: Str, units_word: Str, step_word: Str) -> Stage {
+  units = parse_positive(units_word)
+  step_units = parse_positive(step_word)
+  if units % step_units != 0 { fail Problem.uneven_steps }
+  Stage { name: parse_name(name), units, step_units }
+}
+
+// Commas separate the names in a lineup, and names are printed to a terminal.
+fn parse_name(word: Str) -> Text {
+  if word.chars.any(c => c == ',' or c.is_unsafe_to_print()) { fail Problem.bad_name }
+  word
+}
+
+fn parse_positive(word: Str) -> Positive {
+  number = word.to_int() else fail Problem.bad_number
+  Positive.of(number) else fail Problem.bad_number
+}

@@ -1,0 +1,16 @@
+# The yard that paintline uses when it isn't given one.
+
+# Primer and lacquer go on in coats, and a coat can't be interrupted.
+stage priming     8 in steps of 4
+stage outlining  14
+stage coloring   26
+stage lacquering 12 in steps of 4
+
+# Seconds for one unit of work.
+painter Asha     60
+painter Bilal   150
+painter Chandra  45
+painter Dawood   95
+
+# Seconds to walk back past one unit.
+walk 1
