@@ -1,0 +1,79 @@
+// The rules of the line, for one painter and one panel. There are no threads here.
+//
+// The line is a row of steps, and boundary `b` is the place just before step `b`. A step has room
+// for one painter, who is either painting in it or walking back through it. Panels only wait and
+// change hands at boundaries, which is what makes a step uninterruptible.
+import ./yard { Painter, Positive, Seconds, Yard }
+
+// The line as one painter finds it. `walk_times[b]` is the time to walk from boundary `b` back to
+// the start.
+pub data Route { step_times: List<Positive>, walk_times: List<Seconds> }
+  where walk_times.size == step_times.size + 1
+
+pub fn Route.new(yard: Yard, painter: Painter) -> Route {
+  var step_times = List<Positive>(), walk_times: List<Seconds> = [0], units = 0
+  for index, stage in yard.stages {
+    step_count = stage.units / stage.step_units
+    step_times.grow_by(step_count, stage.step_units * painter.paces[index])
+    for _ in 0..step_count {
+      units += stage.step_units
+      walk_times.push(units * yard.walk)
+    }
+  }
+
+  Route { step_times, walk_times }
+}
+
+// A panel can't be copied, so only one painter ever has it, and only `paint` advances it. Whoever
+// has it can start on it at `ready_at`.
+pub unique type Panel { pub readonly steps_done: Size, pub readonly ready_at: Int }
+
+// Returns a blank panel for the first painter, once they've walked back from their last stint.
+pub fn Panel.fetch(route: Route, last: Trail) -> Panel {
+  claim result.steps_done == 0
+
+  Panel { steps_done: 0, ready_at: last.arrival_at(route, 0) }
+}
+
+// What a painter did on one panel: the steps from boundary `from`, when each of them ended, and
+// when the painter let go of the panel and turned back. It's all that the painter behind needs to
+// know. The defaults are a painter who's standing at the start when the day begins.
+pub data Trail { from: Size = 0, step_ends: List<Int> = [], turned_at: Int = 0 }
+
+pub fn Trail.to(self) -> Int { @from + @step_ends.size }
+
+// Returns when the painter gets back to a boundary, if they aren't stopped before it.
+fn Trail.arrival_at(self, route: Route, boundary: Int) -> Int {
+  @turned_at + (route.walk_times[@to()] - route.walk_times[boundary])
+}
+
+// Returns when a step can start behind this trail, for a panel that's ready for it at `ready_at`.
+// Returns none if the painter ahead comes back for the panel first. A tie goes to that painter.
+fn Trail.start_behind(self, route: Route, step: Size, ready_at: Int) -> Int? {
+  if step >= @to() { return none }
+
+  // The panel ahead had left the steps before `from` by the time that it changed hands.
+  start = if step < @from { ready_at } else { max(ready_at, @step_ends[step - @from]) }
+  if start < @arrival_at(route, step + 1) { start } else { none }
+}
+
+// Paints until the painter ahead takes the panel over. `ahead` is their trail on the panel before
+// this one. The last painter has nobody ahead, and so finishes the panel.
+pub fn Panel.paint(edit self, route: Route, ahead: Trail?) -> Trail {
+  from = @steps_done
+  var step_ends = List<Int>(), now = @ready_at
+  for step in from..route.step_times.size {
+    if ahead is some(trail) { now = trail.start_behind(route, step, now) else break }
+    now += route.step_times[step]
+    step_ends.push(now)
+  }
+
+  @steps_done = from + step_ends.size
+  @ready_at = if ahead is some(trail) {
+    max(now, trail.arrival_at(route, @steps_done))
+  } else {
+    now
+  }
+
+  Trail { from, step_ends, turned_at: @ready_at }
+}

@@ -1,0 +1,56 @@
+// Four steps of 10 seconds, and `walk` seconds to walk back through each.
+fn even_route(walk: Seconds) -> Route {
+  Route { step_times: [10, 10, 10, 10], walk_times: List.filled_by(5, boundary => boundary * walk) }
+}
+
+fn painted(route: Route, steps_done: Size, ready_at: Int, ahead: Trail?) -> Trail {
+  var panel = Panel { steps_done, ready_at }
+  trail = panel.paint(route, ahead)
+  expect panel.steps_done == trail.to() and panel.ready_at == trail.turned_at
+  trail
+}
+
+test "a route has a step for each coat, and for each unit of the other stages" {
+  shop = Yard.parse("stage priming 6 in steps of 3\nstage coloring 2\npainter Asha 5 7\nwalk 2")
+  expect Route.new(shop, shop.painters[0])
+    == Route { step_times: [15, 15, 7, 7], walk_times: [0, 6, 12, 14, 16] }
+}
+
+test "the first painter walks back to the start for a blank panel" {
+  last = Trail { step_ends: [10, 20], turned_at: 25 }
+  expect Panel.fetch(even_route(3), last).ready_at == 31
+}
+
+test "the last painter finishes the panel" {
+  expect painted(even_route(0), 2, 5, none) == Trail { from: 2, step_ends: [15, 25], turned_at: 25 }
+}
+
+test "the first panel changes hands before any work is done" {
+  expect painted(even_route(1), 0, 0, Trail {}) == Trail {}
+}
+
+test "the painter who comes back waits for a step to end" {
+  ahead = Trail { from: 3, step_ends: [11], turned_at: 11 }
+  expect painted(even_route(0), 0, 0, ahead) == Trail { step_ends: [10, 20], turned_at: 20 }
+}
+
+test "a step isn't started just as the painter ahead comes back" {
+  ahead = Trail { from: 3, step_ends: [10], turned_at: 10 }
+  expect painted(even_route(0), 0, 0, ahead) == Trail { step_ends: [10], turned_at: 10 }
+}
+
+test "a step isn't started while the painter ahead is walking through it" {
+  // They enter step 1 at 9 seconds, and leave it at 13.
+  ahead = Trail { from: 3, step_ends: [1], turned_at: 1 }
+  expect painted(even_route(4), 0, 0, ahead) == Trail { step_ends: [10], turned_at: 13 }
+}
+
+test "a quick painter is held up behind a slow one" {
+  ahead = Trail { step_ends: [50, 100, 150, 200], turned_at: 200 }
+  expect painted(even_route(0), 0, 0, ahead) == Trail { step_ends: [60, 110, 160], turned_at: 200 }
+}
+
+test "a painter stops where the painter ahead is waiting" {
+  ahead = Trail { from: 1, step_ends: [5], turned_at: 500 }
+  expect painted(even_route(0), 0, 0, ahead) == Trail { step_ends: [10, 20], turned_at: 500 }
+}
