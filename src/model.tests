@@ -1,0 +1,135 @@
+// A plain version of the line, for the threads to be compared with. It has one clock, looks at the
+// whole floor every second, and calls none of the program's code.
+import ./brigade { Stint }
+import ./yard { Painter, Stage, Yard }
+
+// Small yards, in which ties and holdups are common.
+type Small = Int where 1 <= it <= 4
+pub data StageSketch { steps: Small, step_units: Small }
+
+pub data Sketch {
+  stages: List<StageSketch> where 1 <= it.size <= 3,
+  paces: List<[Small; 3]> where 1 <= it.size <= 5,
+  walk: Int where 0 <= it <= 3,
+  panels: Int where 1 <= it <= 12,
+}
+
+pub fn Sketch.yard(self) -> Yard {
+  Yard {
+    stages: @stages.map(stage => Stage {
+      name: "stage",
+      units: stage.steps * stage.step_units,
+      step_units: stage.step_units,
+    }),
+    painters: List.filled_by(@paces.size, index => Painter {
+      name: "p{index}",
+      paces: List.filled_by(@stages.size, stage => @paces[index][stage] * @paces[index][0]),
+    }),
+    walk: @walk,
+  }
+}
+
+data Step { stage: Int, units: Int }
+type Activity = standing | painting | walking
+
+// While a worker is painting or walking, `at` is the step that they're in. Otherwise it's the step
+// that they're standing in front of.
+data Worker {
+  paces: List<Int>,
+  at: Int = 0,
+  activity: Activity = :standing,
+  busy_until: Int = 0,
+  holding: Stint? = none,
+  stints: List<Stint> = [],
+}
+
+type Floor { steps: List<Step>, workers: List<Worker>, walk: Int, panels: Int, now: Int = 0 }
+
+// Returns every stint, by place and then by panel.
+pub fn run(yard: Yard, lineup: [Int], panels: Int) -> List<List<Stint>> {
+  var steps = List<Step>()
+  for index, stage in yard.stages {
+    for _ in 0..stage.units by stage.step_units {
+      steps.push(Step { stage: index, units: stage.step_units })
+    }
+  }
+
+  workers = lineup.map(painter => Worker { paces: yard.painters[painter].paces.map(pace => pace) })
+  var floor = Floor { steps, workers, walk: yard.walk, panels }
+  while floor.workers.any(worker => worker.stints.size < panels) { floor.tick() }
+  floor.workers.map(worker => worker.stints)
+}
+
+fn Floor.tick(edit self) {
+  for place in 0..@workers.size { @end_activity(place) }
+
+  // Those who are coming back go first, and as far as they can.
+  var has_changed = true
+  while has_changed {
+    has_changed = false
+    for place in 0..@workers.size {
+      if @move_back(place) { has_changed = true }
+    }
+  }
+
+  for place in 0..@workers.size { @start_step(place) }
+  @now += 1
+}
+
+fn Floor.end_activity(edit self, place: Int) {
+  edit worker = @workers[place]
+  if worker.busy_until != @now { return }
+  if worker.activity is :painting { worker.at += 1 }
+  worker.activity = :standing
+}
+
+// Makes one move that takes no time, and returns false if there's none to make.
+fn Floor.move_back(edit self, place: Int) -> Bool {
+  worker = @workers[place]
+  if worker.activity is not :standing or worker.stints.size == @panels { return false }
+  if worker.holding is not none {
+    is_finished = place == @workers.size - 1 and worker.at == @steps.size
+    if is_finished { @let_go(place) }
+    return is_finished
+  }
+
+  if place > 0 {
+    behind = @workers[place - 1]
+    if behind.activity is :painting and behind.at == worker.at - 1 { return false }
+    if behind.at == worker.at {
+      if behind.holding is none { return false }
+      @let_go(place - 1)
+      @pick_up(place)
+      return true
+    }
+  } else if worker.at == 0 {
+    @pick_up(place)
+    return true
+  }
+
+  edit walker = @workers[place]
+  walker.at -= 1
+  walker.busy_until = @now + @steps[walker.at].units * @walk
+  if walker.busy_until > @now { walker.activity = :walking }
+  true
+}
+
+fn Floor.start_step(edit self, place: Int) {
+  if @workers.get(place + 1) is some(ahead) and ahead.at <= @workers[place].at { return }
+  edit worker = @workers[place]
+  if worker.activity is not :standing or worker.holding is none { return }
+  step = @steps[worker.at]
+  worker.activity = :painting
+  worker.busy_until = @now + step.units * worker.paces[step.stage]
+}
+
+fn Floor.pick_up(edit self, place: Int) {
+  edit worker = @workers[place]
+  worker.holding = Stint { from: worker.at, to: worker.at, took_at: @now, gave_at: @now }
+}
+
+fn Floor.let_go(edit self, place: Int) {
+  edit worker = @workers[place]
+  stint = worker.holding.take() else panic("only a worker with a panel lets go of one")
+  worker.stints.push(Stint { ..stint, to: worker.at, gave_at: @now })
+}
