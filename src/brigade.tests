@@ -1,4 +1,6 @@
+import random
 import ./model { Sketch }
+import ./yard { Painter }
 
 fn as_listed(shop: Yard) -> Lineup { List.filled_by(shop.painters.size, index => index) }
 
@@ -43,4 +45,52 @@ test "a panel that's one uninterruptible step is left to the last painter" {
       Stint { from: 0, to: 1, took_at: 18, gave_at: 36 },
     ],
   ]
+}
+
+fn model_time(shop: Yard, lineup: Lineup, panels: Int) -> Int {
+  model.run(shop, lineup, panels)[lineup.size - 1][panels - 1].gave_at
+}
+
+// Some of the crew, in any order.
+fn draw_lineup(shop: Yard, edit rng: random.Rng) -> Lineup {
+  rng.sample(as_listed(shop), rng.between(1, shop.painters.size))
+}
+
+test "lineups that run together take as long as each does in the model" (sketch: Sketch, seed: u8) {
+  shop = sketch.yard()
+  var rng = random.new(seed)
+  lineups = List.filled_by(3, _ => draw_lineup(shop, edit rng))
+  expect measure(shop, lineups, sketch.panels)
+    == lineups.map(lineup => model_time(shop, lineup, sketch.panels))
+}
+
+test "lineups that share threads don't jam, in whatever order those run" {
+  shop = Yard.parse("stage coloring 6\npainter a 3\npainter b 1\npainter c 2\nwalk 1")
+  lineups: List<Lineup> = [[0, 1, 2], [2, 1, 0], [1, 0]]
+  times = simulate(only: [], () => measure(shop, lineups, 3))
+  expect times == lineups.map(lineup => model_time(shop, lineup, 3))
+}
+
+test "times stay in order across batches" {
+  shop = Yard.parse("stage coloring 6\npainter a 3\npainter b 1\npainter c 2")
+  var rng = random.new(1)
+  lineups = List.filled_by(lineups_at_once + 5, _ => draw_lineup(shop, edit rng))
+  expect measure(shop, lineups, 2) == lineups.map(lineup => model_time(shop, lineup, 2))
+}
+
+test "an order that only just fits on the clock runs" (sketch: Sketch) {
+  small = sketch.yard()
+  scale = Int.max_value() / (longest_order(small, sketch.panels) else panic("it's small"))
+  large = Yard {
+    ..small,
+    painters: small.painters.map(painter => Painter {
+      ..painter,
+      paces: painter.paces.map(pace => Positive(pace * scale)),
+    }),
+    walk: small.walk * scale,
+  }
+
+  expect measure(large, [as_listed(small)], sketch.panels)
+    == [model_time(small, as_listed(small), sketch.panels) * scale]
+  expect not fits_on_clock(large, 2 * sketch.panels)
 }
