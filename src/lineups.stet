@@ -1,0 +1,69 @@
+// Chooses the lineups to try, and reads and writes them as names.
+import ./brigade { Lineup }
+import ./yard { Painter, Positive, Yard }
+
+pub type BadLineup = unknown(Text) | repeated(Text)
+
+// Reads names with commas between them, such as "Bilal,Asha". Painters may be left out.
+pub fn parse(yard: Yard, text: Str) -> Lineup {
+  var lineup = List<Int>()
+  for part in text.split(',') {
+    name = part.trim()
+    painter =
+      yard.painters.find_where(painter => painter.name == name) else fail BadLineup.unknown(name)
+    if lineup.has(painter) { fail BadLineup.repeated(name) }
+    lineup.push(painter)
+  }
+
+  lineup
+}
+
+pub fn names(yard: Yard, lineup: Lineup) -> Text {
+  lineup.map(painter => yard.painters[painter].name).join(",")
+}
+
+// Returns the whole crew, ordered by how long each would take over a panel alone.
+pub fn slowest_first(yard: Yard) -> Lineup {
+  List
+    .filled_by(yard.painters.size, painter => painter)
+    .sorted_by(painter => -time_alone(yard, yard.painters[painter]))
+}
+
+fn time_alone(yard: Yard, painter: Painter) -> Int {
+  var seconds = 0
+  for index, stage in yard.stages { seconds += stage.units * painter.paces[index] }
+  seconds
+}
+
+// Returns `tries` different orders of the whole crew, or all of them if there are fewer.
+//
+// Slowest first is the order that balances itself, so the best is usually near it. This starts
+// there, and goes on to those that are one swap of neighbors away, then two, and so on. The last
+// try is kept for the opposite order, as a contrast.
+pub fn candidates(yard: Yard, tries: Positive) -> List<Lineup> {
+  first = slowest_first(yard)
+  var found: List<Lineup> = [first], seen = Set.of([first]), next = 0
+  while next < found.size and found.size < tries {
+    for place in 1..first.size {
+      var swapped: List<Int> = found[next]
+      swapped.swap(place - 1, place)
+      if found.size < tries and seen.add(swapped) { found.push(swapped) }
+    }
+
+    next += 1
+  }
+
+  opposite: Lineup = first.reversed()
+  if found.size >= 2 and not seen.has(opposite) { found[found.size - 1] = opposite }
+  found
+}
+
+// Returns whether these lineups, which are all different, include every order of the whole crew.
+pub fn has_every_order(yard: Yard, lineups: [Lineup]) -> Bool {
+  var order_count = 1
+  for size in 1..=yard.painters.size {
+    order_count = order_count.checked_mul(size) else return false
+  }
+
+  lineups.count(lineup => lineup.size == yard.painters.size) == order_count
+}

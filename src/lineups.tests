@@ -1,0 +1,34 @@
+// A yard whose painters are listed slowest first.
+fn crew(size: Int) -> Yard {
+  var text = "stage coloring 1"
+  for index in 0..size { text.add("\npainter p{index} {size - index}") }
+  Yard.parse(text)
+}
+
+expect parse(crew(3), "p2, p0") == [2, 0]
+expect parse(crew(3), "p2,p3") fails BadLineup.unknown("p3")
+expect parse(crew(3), "") fails BadLineup.unknown("")
+expect parse(crew(3), "p1,p0,p1") fails BadLineup.repeated("p1")
+expect names(crew(3), [2, 0]) == "p2,p0"
+
+test "slowness is judged over a whole panel, and ties keep the yard's order" {
+  shop = Yard.parse("stage a 1\nstage b 9\npainter x 9 1\npainter y 1 3\npainter z 9 1")
+  expect slowest_first(shop) == [1, 0, 2]
+}
+
+expect candidates(crew(3), 1) == [[0, 1, 2]]
+
+expect candidates(crew(4), 5)
+  == [[0, 1, 2, 3], [1, 0, 2, 3], [0, 2, 1, 3], [0, 1, 3, 2], [3, 2, 1, 0]]
+
+test "the candidates are different orders of the whole crew, and as many as can be tried" {
+  (size, order_count) = each((1, 1), (2, 2), (3, 6), (4, 24), (5, 120))
+  tries = each(1, 2, 5, 23, 24, 25, 119, 120, Int.max_value())
+  found = candidates(crew(size), tries)
+  expect found.size == min(tries, order_count) and Set.of(found).size == found.size
+  expect found.all(lineup => lineup.sorted() == List.filled_by(size, index => index))
+  expect has_every_order(crew(size), found) == (tries >= order_count)
+}
+
+expect not has_every_order(crew(2), [[0, 1], [1]])
+expect not has_every_order(crew(30), candidates(crew(30), 40))
