@@ -1,15 +1,23 @@
 import cli
 import io
-import ./yard { Invalid, Yard }
+import ./brigade { Lineup }
+import ./comparison
+import ./lineups { BadLineup }
+import ./ranking { Ranking }
+import ./yard { Invalid, Positive, Yard }
 
 const standard_yard: Str = embed "../yards/standard.txt"
 
-// Simulates a truck painting yard that works as a bucket brigade.
+// Compares lineups of truck painters who work as a bucket brigade.
 data Options {
-  yard: cli.File?,  // a file of stages and painters, in place of the standard yard
+  yard: cli.File?,         // a file of stages and painters, in place of the standard yard
+  panels: Positive = 200,  // how many panels each lineup paints
+  lineup: List<Text>,      // try only this lineup, from first to last
+  tries: Positive = 720,   // without --lineup, the most lineups to try
+  top: Positive = 8,       // how many of the best lineups to list
 }
 
-Options is cli.Cli { yard as "YARD" }
+Options is cli.Cli { yard as "YARD", lineup as "-l --lineup NAME,..." }
 
 fn read_yard(file: cli.File?) -> Yard {
   if file is some(named) {
@@ -24,6 +32,37 @@ fn report_invalid(invalid: Invalid) -> u8 {
   io.report(1, "paintline: line {number}: {invalid.problem.message}")
 }
 
+fn report_bad_lineup(bad: BadLineup) -> u8 {
+  match bad {
+    :unknown(name) => io.report(2, "paintline: --lineup: the yard has no painter named {name}")
+    :repeated(name) => io.report(2, "paintline: --lineup: {name} can't be in two places")
+  }
+}
+
+fn choose_lineups(yard: Yard, options: Options) -> List<Lineup> {
+  if options.lineup.is_empty() { return lineups.candidates(yard, options.tries) }
+  var chosen = List<Lineup>()
+  for names in options.lineup { chosen.push_unique(lineups.parse(yard, names)) }
+  chosen
+}
+
+fn compare(yard: Yard, options: Options) -> u8 {
+  if not brigade.fits_on_clock(yard, options.panels) {
+    return io.report(1, "paintline: the order could take more seconds than the clock can count")
+  }
+
+  tried = choose_lineups(yard, options) catch bad { return report_bad_lineup(bad) }
+  ranked = Ranking.new(tried, brigade.measure(yard, tried, options.panels))
+  sections: List<Text> = [
+    comparison.introduction(yard, ranked, options.panels),
+    comparison.output_chart(yard, ranked, options.panels, options.top),
+    comparison.recommendation(yard, ranked, options.panels),
+  ]
+
+  Console.print(sections.join("\n").trim_end())
+  0
+}
+
 fn main() -> u8 {
   options = cli.read<Options>("paintline") catch e { return cli.report(e) }
   loaded = read_yard(options.yard) catch e {
@@ -33,6 +72,5 @@ fn main() -> u8 {
     }
   }
 
-  Console.print("{loaded.painters.size} painters, {loaded.stages.size} stages")
-  0
+  compare(loaded, options)
 }

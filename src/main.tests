@@ -5,7 +5,12 @@ fn with_tool(scene: fn()) {
   scenarios.run(
     main,
     autostart: false,
-    files: [("wrong", "stage priming 4\npainter Asha fast\n"), ("empty", "")],
+    files: [
+      ("pair", "stage coloring 6\npainter Asha 60\npainter Bilal 120\n"),
+      ("endless", "stage coloring 2\npainter Asha 9223372036854775807\n"),
+      ("wrong", "stage priming 4\npainter Asha fast\n"),
+      ("empty", ""),
+    ],
     scene,
   )
 }
@@ -16,7 +21,25 @@ fn refused(exit_code: u8, message: Str) -> CommandResult {
 
 test "uses the standard yard if it isn't given one" with scenarios {
   with_tool(() => {
-    expect run_command("") == CommandResult { stdout: "4 painters, 4 stages\n" }
+    expect run_command("--panels 2").stdout.contains("Tried 24 lineups. That's every order")
+    expect run_command("--panels 2 --tries 3").stdout.contains("Tried 3 lineups. That isn't every")
+  })
+}
+
+test "tries only the lineups that it's given, each once" with scenarios {
+  with_tool(() => {
+    report = run_command("pair --panels 5 -l Bilal -l Asha -l Bilal").stdout
+    expect report.contains("Tried 2 lineups.")
+    expect report.contains("Recommended: Asha, at 10.000 panels an hour.")
+  })
+}
+
+test "says what's wrong with the options" with scenarios {
+  with_tool(() => {
+    expect run_command("pair -l Asha,Zed")
+      == refused(2, "--lineup: the yard has no painter named Zed")
+    expect run_command("pair -l Asha,Asha") == refused(2, "--lineup: Asha can't be in two places")
+    expect run_command("--panels 0") == refused(2, "--panels must be at least 1 (see --help)")
   })
 }
 
@@ -24,6 +47,8 @@ test "says what's wrong with a yard" with scenarios {
   with_tool(() => {
     expect run_command("wrong") == refused(1, "line 2: expected a whole number from 1 to 2^63 - 1")
     expect run_command("empty") == refused(1, "the yard has no stages")
+    expect run_command("endless")
+      == refused(1, "the order could take more seconds than the clock can count")
     expect run_command("missing") == refused(2, "\"missing\": no such file or folder")
   })
 }

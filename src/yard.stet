@@ -19,6 +19,8 @@ pub data Yard { stages: List<Stage>, painters: List<Painter>, walk: Seconds }
     1 <= painters.size <= max_painters,
     every painter in painters { painter.paces.size == stages.size }
 
+pub fn Yard.units(self) -> Int { @stages.sum(stage => Int(stage.units)) }
+
 pub table Problem   | message: LogLine {
   unknown_line      | "expected a line that starts with stage, painter or walk"
   bad_stage         | "expected `stage NAME UNITS` or `stage NAME UNITS in steps of UNITS`"

@@ -1,0 +1,63 @@
+// The part of the report that compares lineups and recommends one.
+import unicode
+import ./format
+import ./lineups
+import ./ranking { Ranking, Score }
+import ./yard { Positive, Yard }
+
+const bar_width = 16
+
+pub fn introduction(yard: Yard, ranking: Ranking, panels: Positive) -> Text {
+  tried = ranking.scores.map(score => score.lineup)
+  extent = if lineups.has_every_order(yard, tried) { "That's" } else { "That isn't" }
+  """
+    An order of {panels.with_noun("panel", "panels")}, with {yard.units().with_noun("unit", "units")} of work on each.
+    Tried {tried.size.with_noun("lineup", "lineups")}. {extent} every order of the crew.
+
+    """
+}
+
+// Charts the output of the `top` best lineups, the worst, and the one that goes slowest first.
+pub fn output_chart(yard: Yard, ranking: Ranking, panels: Positive, top: Positive) -> Text {
+  slowest_first = lineups.slowest_first(yard)
+  var rows: List<List<Text>> = [["", "lineup, first to last", "time", "per hour"]]
+  var has_skipped = false
+  for index, score in ranking.scores {
+    is_slowest_first = score.lineup == slowest_first
+    if index >= top and index < ranking.scores.size - 1 and not is_slowest_first {
+      has_skipped = true
+      continue
+    }
+
+    if replace(edit has_skipped, false) { rows.push(["…"]) }
+    rows.push([
+      "{index + 1}{if is_slowest_first { "*" } else { " " }}",
+      lineups.names(yard, score.lineup),
+      format.time(score.seconds),
+      format.output(panels, score.seconds),
+      format.bar(ranking.recommended().seconds, score.seconds, bar_width),
+    ])
+  }
+
+  has_star = ranking.scores.any(score => score.lineup == slowest_first)
+  unicode.format_table(rows, [:right, :left, :right, :right])
+    + if has_star { "* slowest first\n" } else { "" }
+}
+
+pub fn recommendation(yard: Yard, ranking: Ranking, panels: Positive) -> Text {
+  best = ranking.recommended()
+  worst = ranking.worst()
+  var text: Text = "Recommended: {lineups.names(yard, best.lineup)}, at "
+  text.add("{format.output(panels, best.seconds)} panels an hour.\n")
+  ties = ranking.scores.count(score => score.seconds == best.seconds) - 1
+  if ties > 0 {
+    text.add("It ties with {ties.with_noun("other lineup", "other lineups")}.\n")
+  }
+
+  if worst.seconds > best.seconds {
+    gain = format.percent(worst.seconds - best.seconds, best.seconds)
+    text.add("That's {gain} more than the worst that was tried.\n")
+  }
+
+  text
+}

@@ -1,0 +1,35 @@
+const shop = Yard.parse("stage coloring 6\npainter a 3\npainter b 2\npainter c 1")
+
+fn sample() -> Ranking {
+  Ranking.new(
+    [[0, 1, 2], [1, 0, 2], [0, 2, 1], [1, 2, 0], [2, 0, 1], [2, 1, 0]],
+    [4800, 3600, 3600, 6000, 6100, 7200],
+  )
+}
+
+expect introduction(shop, sample(), 1)
+  == "An order of 1 panel, with 6 units of work on each.\nTried 6 lineups. That's every order of the crew.\n"
+
+test "the chart has the best, the worst and slowest first, and marks the gaps" {
+  expect output_chart(shop, sample(), 10, 1) == """
+        lineup, first to last        time  per hour
+    1   b,a,c                  1h 00m 00s    10.000  ████████████████
+     …
+    3*  a,b,c                  1h 20m 00s     7.500  ████████████
+     …
+    6   c,b,a                  2h 00m 00s     5.000  ████████
+    * slowest first
+
+    """
+}
+
+test "the recommendation mentions ties, and the gain over the worst" {
+  expect recommendation(shop, sample(), 10) == """
+    Recommended: b,a,c, at 10.000 panels an hour.
+    It ties with 1 other lineup.
+    That's 100.0% more than the worst that was tried.
+
+    """
+  expect recommendation(shop, Ranking.new([[2]], [60]), 1)
+    == "Recommended: c, at 60.000 panels an hour.\n"
+}
