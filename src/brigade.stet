@@ -5,27 +5,19 @@
 // thread keeps its own simulated time, and the results don't depend on how threads are scheduled.
 // Nor can the line jam, since every wait is for an earlier place or an earlier panel.
 import cores
-import tasks
-import ./handshake { Links }
-import ./stint { Panel, Route, Trail }
+import ./handshake { Links, Neighbor }
+import ./shift { Place, Shift, Stint, Timesheet }
+import ./stint { Route }
 import ./yard { Positive, Yard }
 
-// A painter's thread works in this many lineups at once, as tasks. While it waits for a neighbor in
-// one it gets on with another, so it seldom sleeps. With more painters than cores, that makes a
-// handshake over ten times as quick.
-const lineups_at_once = 128
+// A painter's thread works in many lineups at once. While it waits for a neighbor in one it gets on
+// with another, so it seldom sleeps. Each lineup's trails hold about a time for each step, so a
+// long line runs fewer together.
+const max_lineups_at_once = 256
+const steps_at_once = 1 << 22
 
 // Indexes into the yard's painters, from the one who starts panels to the one who finishes them.
 pub type Lineup = List<Int> where it.size >= 1
-
-// One painter had a panel from one boundary to another, between these two times.
-pub data Stint { from: Int, to: Int, took_at: Int, gave_at: Int }
-
-// One painter's place in one lineup, as the links that they may use.
-data Place { behind: Int?, ahead: Int? }
-
-// `stints` is empty unless they were asked for.
-data Timesheet { left_at: Int = 0, stints: List<Stint> = [] }
 
 // A painter hands in a timesheet after their last panel, and no painter reads one.
 port Office {
@@ -57,8 +49,11 @@ fn longest_order(yard: Yard, panels: Positive) -> Int? {
 
 // Returns how long each lineup takes to deliver the order.
 pub fn measure(yard: Yard, lineups: [Lineup], panels: Positive) -> List<Int> {
+  require fits_on_clock(yard, panels)
+
+  batch_size = (steps_at_once / yard.step_count()).clamp(1, max_lineups_at_once)
   var times = List<Int>()
-  for batch in lineups.chunks(lineups_at_once) {
+  for batch in lineups.chunks(batch_size) {
     for timesheets in run_together(yard, batch, panels, keeps_stints: false) {
       times.push(timesheets[timesheets.size - 1].left_at)
     }
@@ -69,6 +64,8 @@ pub fn measure(yard: Yard, lineups: [Lineup], panels: Positive) -> List<Int> {
 
 // Returns every stint of a lineup, by place and then by panel.
 pub fn trace(yard: Yard, lineup: Lineup, panels: Positive) -> List<List<Stint>> {
+  require fits_on_clock(yard, panels)
+
   run_together(yard, [lineup], panels, keeps_stints: true)[0].map(timesheet => timesheet.stints)
 }
 
@@ -80,25 +77,11 @@ fn run_together(
   panels: Positive,
   keeps_stints: Bool,
 ) -> List<List<Timesheet>> {
-  require fits_on_clock(yard, panels)
-
   crew_size = yard.painters.size
   var links = handshake.new_links(lineups.size * crew_size)
   var trays = List.filled_by(lineups.size * crew_size, _ => Tray {})
   with Links = edit links, Office = edit trays {
-    cores.each(crew_size, painter => {
-      route = Route.new(yard, yard.painters[painter])
-      tasks.each_index(lineups.size, index => {
-        position = lineups[index].find(painter) else return
-        seat = index * crew_size + position
-        place = Place {
-          behind: if position > 0 { seat - 1 } else { none },
-          ahead: if position < lineups[index].size - 1 { seat } else { none },
-        }
-
-        Office.hand_in(seat, work_order(route, place, panels, keeps_stints))
-      })
-    })
+    cores.each(crew_size, painter => run_painter(yard, painter, lineups, panels, keeps_stints))
   }
 
   List.filled_by(lineups.size, index => {
@@ -106,28 +89,26 @@ fn run_together(
   })
 }
 
-// One painter's whole day. Every panel passes through every painter's hands, in order, though it
-// may be taken from them before they've done anything to it.
-fn work_order(route: Route, place: Place, panels: Positive, keeps_stints: Bool) -> Timesheet {
-  var stints = List<Stint>(), trail = Trail {}
-  for _ in 0..panels {
-    var panel = if place.behind is some(link) {
-      handshake.take_over(link, trail)
-    } else {
-      Panel.fetch(route, trail)
+// All that one thread does.
+fn run_painter(yard: Yard, painter: Int, lineups: [Lineup], panels: Positive, keeps_stints: Bool) {
+  crew_size = yard.painters.size
+  var shifts = List<(Int, Shift)>()
+  for index, lineup in lineups {
+    position = lineup.find(painter) else continue
+    seat = index * crew_size + position
+    place = Place {
+      behind: lineup.get(position - 1).map(behind => Neighbor { painter: behind, link: seat - 1 }),
+      ahead: lineup.get(position + 1).map(ahead => Neighbor { painter: ahead, link: seat }),
     }
 
-    took_at = panel.ready_at
-    trail = if place.ahead is some(link) {
-      handshake.hand_over(link, panel, (edit held, ahead) => held.paint(route, ahead))
-    } else {
-      panel.paint(route, none)
-    }
-
-    if keeps_stints {
-      stints.push(Stint { from: trail.from, to: trail.to(), took_at, gave_at: trail.turned_at })
-    }
+    shifts.push((seat, Shift.new(place, panels, keeps_stints)))
   }
 
-  Timesheet { left_at: trail.turned_at, stints }
+  route = Route.new(yard, yard.painters[painter])
+  handshake.poll_until(painter, crew_size, (edit outbox) => {
+    for edit seated in shifts { seated.1.advance(route, edit outbox) }
+    shifts.all(((_, shift)) => shift.is_over())
+  })
+
+  for (seat, shift) in take shifts { Office.hand_in(seat, shift.timesheet) }
 }

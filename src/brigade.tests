@@ -74,7 +74,7 @@ test "lineups that share threads don't jam, in whatever order those run" {
 test "times stay in order across batches" {
   shop = Yard.parse("stage coloring 6\npainter a 3\npainter b 1\npainter c 2")
   var rng = random.new(1)
-  lineups = List.filled_by(lineups_at_once + 5, _ => draw_lineup(shop, edit rng))
+  lineups = List.filled_by(max_lineups_at_once + 5, _ => draw_lineup(shop, edit rng))
   expect measure(shop, lineups, 2) == lineups.map(lineup => model_time(shop, lineup, 2))
 }
 

@@ -6,7 +6,7 @@
 import tasks
 import ./stint { Panel, Trail }
 
-const link_changed = tasks.Notify.new()
+const doorbells = tasks.Notify.new()
 
 // It's provided by a List of Links, and an operation's first argument picks one.
 pub port Links {
@@ -21,18 +21,16 @@ pub locked type Link { trail: Trail? = none, panel: Panel? = none }
 pub fn new_links(count: Size) -> List<Link> { List.filled_by(count, _ => Link {}) }
 
 pub Link is Links {
-  fn put_trail(edit self, link: Int, take trail: Trail) {
+  fn put_trail(edit self, _link: Int, take trail: Trail) {
     @expect_empty()
     @trail = trail
-    link_changed.derive(link).wake_all()
   }
 
   fn take_trail(edit self, _link: Int) -> Trail? { @trail.take() }
 
-  fn put_panel(edit self, link: Int, take panel: Panel) {
+  fn put_panel(edit self, _link: Int, take panel: Panel) {
     @expect_empty()
     @panel = panel
-    link_changed.derive(link).wake_all()
   }
 
   fn take_panel(edit self, _link: Int) -> Panel? { @panel.take() }
@@ -42,24 +40,42 @@ fn Link.expect_empty(self) {
   if @trail is not none or @panel is not none { panic("neighbors take turns on a link") }
 }
 
-// The handshake as the painter ahead makes it: says where they've been, and waits for the panel.
-pub fn take_over(link: Int, take last: Trail) -> Panel {
-  Links.put_trail(link, last)
-  wait_on(link, () => Links.take_panel(link))
+// The painter beside one in a lineup, and the link that the two share.
+pub data Neighbor { painter: Int, link: Int }
+
+pub fn Neighbor.receive_trail(self) -> Trail? { Links.take_trail(@link) }
+
+pub fn Neighbor.receive_panel(self) -> Panel? { Links.take_panel(@link) }
+
+// Sends one thread's messages. Waking a thread costs far more than a message does, so it only notes
+// who has mail, and `poll_until` wakes each of them once.
+pub type Outbox { has_mail: List<Bool> }
+
+pub fn Outbox.send_trail(edit self, to: Neighbor, take trail: Trail) {
+  Links.put_trail(to.link, trail)
+  @has_mail[to.painter] = true
 }
 
-// The handshake as the painter behind makes it: waits for the trail of the painter ahead, lets
-// `work` paint the panel until the two meet, and hands it over.
-pub fn hand_over(link: Int, take panel: Panel, work: fn(edit Panel, Trail) -> Trail) -> Trail {
-  ahead = wait_on(link, () => Links.take_trail(link))
-  trail = work(edit panel, ahead)
-  Links.put_panel(link, panel)
-  trail
+pub fn Outbox.send_panel(edit self, to: Neighbor, take panel: Panel) {
+  Links.put_panel(to.link, panel)
+  @has_mail[to.painter] = true
 }
 
-fn wait_on<T: Owned>(link: Int, receive: nonblocking fn() -> T?) -> T {
-  match take link_changed.derive(link).wait_for_item(receive) {
-    :ok(message) => message
-    :not_yet | :done => panic("nothing cancels a painter")
+fn Outbox.wake_recipients(edit self) {
+  for painter, edit has_mail in @has_mail {
+    if replace(edit has_mail, false) { doorbells.derive(painter).wake_all() }
   }
+}
+
+// Calls `poll` now, and again whenever this painter gets mail, until it returns true. Each call has
+// to do all that it can, since the thread then sleeps.
+pub fn poll_until(painter: Int, crew_size: Size, poll: nonblocking fn(edit Outbox) -> Bool) {
+  var outbox = Outbox { has_mail: List.filled(crew_size, false) }
+  has_finished = doorbells.derive(painter).wait_until(forever, () => {
+    is_done = poll(edit outbox)
+    outbox.wake_recipients()
+    is_done
+  })
+
+  if not has_finished { panic("nothing cancels a painter") }
 }

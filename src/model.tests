@@ -1,6 +1,6 @@
 // A plain version of the line, for the threads to be compared with. It has one clock, looks at the
 // whole floor every second, and calls none of the program's code.
-import ./brigade { Stint }
+import ./shift { Stint }
 import ./yard { Painter, Stage, Yard }
 
 // Small yards, in which ties and holdups are common.

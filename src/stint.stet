@@ -12,6 +12,9 @@ pub data Route { step_times: List<Positive>, walk_times: List<Seconds> }
 
 pub fn Route.new(yard: Yard, painter: Painter) -> Route {
   var step_times = List<Positive>(), walk_times: List<Seconds> = [0], units = 0
+
+  // A line that's too long for memory is found out here, before it has filled any.
+  walk_times.reserve(yard.step_count())
   for index, stage in yard.stages {
     step_count = stage.units / stage.step_units
     step_times.grow_by(step_count, stage.step_units * painter.paces[index])

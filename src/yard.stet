@@ -21,6 +21,8 @@ pub data Yard { stages: List<Stage>, painters: List<Painter>, walk: Seconds }
 
 pub fn Yard.units(self) -> Int { @stages.sum(stage => Int(stage.units)) }
 
+pub fn Yard.step_count(self) -> Int { @stages.sum(stage => stage.units / stage.step_units) }
+
 pub table Problem   | message: LogLine {
   unknown_line      | "expected a line that starts with stage, painter or walk"
   bad_stage         | "expected `stage NAME UNITS` or `stage NAME UNITS in steps of UNITS`"
