@@ -1,9 +1,10 @@
 import cli
 import io
 import ./brigade { Lineup }
+import ./chart
 import ./comparison
 import ./lineups { BadLineup }
-import ./ranking { Ranking }
+import ./ranking { Ranking, Score }
 import ./yard { Invalid, Positive, Yard }
 
 const standard_yard: Str = embed "../yards/standard.txt"
@@ -15,6 +16,7 @@ data Options {
   lineup: List<Text>,      // try only this lineup, from first to last
   tries: Positive = 720,   // without --lineup, the most lineups to try
   top: Positive = 8,       // how many of the best lineups to list
+  rows: Positive = 12,     // how many panels to show in each handover chart
 }
 
 Options is cli.Cli { yard as "YARD", lineup as "-l --lineup NAME,..." }
@@ -46,6 +48,17 @@ fn choose_lineups(yard: Yard, options: Options) -> List<Lineup> {
   chosen
 }
 
+// Keeping every lineup's stints would take a lot of memory, so one that's charted is run again.
+fn close_up(title: Str, yard: Yard, score: Score, options: Options) -> Text {
+  stints = brigade.trace(yard, score.lineup, options.panels)
+  if stints[stints.size - 1][options.panels - 1].gave_at != score.seconds {
+    panic("a lineup takes the same time on every run")
+  }
+
+  "{title}: {lineups.names(yard, score.lineup)}\n"
+    + chart.handovers(yard, score.lineup, stints, options.rows)
+}
+
 fn compare(yard: Yard, options: Options) -> u8 {
   if not brigade.fits_on_clock(yard, options.panels) {
     return io.report(1, "paintline: the order could take more seconds than the clock can count")
@@ -53,11 +66,17 @@ fn compare(yard: Yard, options: Options) -> u8 {
 
   tried = choose_lineups(yard, options) catch bad { return report_bad_lineup(bad) }
   ranked = Ranking.new(tried, brigade.measure(yard, tried, options.panels))
-  sections: List<Text> = [
+  var sections: List<Text> = [
     comparison.introduction(yard, ranked, options.panels),
     comparison.output_chart(yard, ranked, options.panels, options.top),
     comparison.recommendation(yard, ranked, options.panels),
+    chart.key,
+    close_up("RECOMMENDED", yard, ranked.recommended(), options),
   ]
+
+  if ranked.scores.size > 1 {
+    sections.push(close_up("RANKED LAST", yard, ranked.worst(), options))
+  }
 
   Console.print(sections.join("\n").trim_end())
   0

@@ -7,10 +7,10 @@ stage coloring   26
 stage lacquering 12 in steps of 4
 
 # Seconds for one unit of work.
-painter Asha     60
-painter Bilal   150
-painter Chandra  45
-painter Dawood   95
+painter Asha    54
+painter Bilal   90
+painter Chandra 36
+painter Dawood  72
 
 # Seconds to walk back past one unit.
 walk 1

@@ -1,0 +1,130 @@
+// Draws who painted which part of each panel, and how the output went.
+//
+// Each row is a panel and runs the length of the line, so a change of shade is a handover.
+import unicode
+import ./brigade { Lineup }
+import ./format
+import ./shift { Stint }
+import ./yard { Positive, Yard }
+
+const width = 60
+const shades = ["░", "▒", "▓", "█"]
+const levels = ["▁", "▂", "▃", "▄", "▅", "▆", "▇", "█"]
+
+pub const key = """
+  Each row is a panel, and each band on it is one painter's work, marked with
+  their initial. [==] is a step that can't be interrupted.
+
+  """
+
+pub fn shade(place: Int) -> Str { shades[place % shades.size] }
+
+// A column shows the step that's under its middle.
+data Column { stage: Int, step: Int }
+
+// Charts `rows` panels: two thirds from the start of the order, and the rest from its end.
+pub fn handovers(yard: Yard, lineup: Lineup, stints: [List<Stint>], rows: Positive) -> Text {
+  columns = List.filled_by(width, index => column_at(yard, index))
+  deliveries = stints[stints.size - 1].map(stint => stint.gave_at)
+  var table: List<List<Text>> = [
+    ["", stage_names(yard, columns)],
+    ["panel", step_marks(yard, columns), "interval"],
+  ]
+
+  from_end = rows / 3
+  for panel in 0..deliveries.size {
+    if panel < rows - from_end or panel >= deliveries.size - from_end {
+      interval = format.time(time_for(deliveries, panel, panel + 1))
+      table.push(["{panel + 1}", bands(yard, lineup, stints, panel, columns), interval])
+    } else if panel == rows - from_end {
+      table.push(["…"])
+    }
+  }
+
+  unicode.format_table(table, [:right, :left, :right]) + output_line(deliveries)
+}
+
+fn column_at(yard: Yard, index: Int) -> Column {
+  var unit = format.scale(2 * index + 1, 2 * width, yard.units()), steps_before = 0
+  for number, stage in yard.stages {
+    if unit < stage.units {
+      return Column { stage: number, step: steps_before + unit / stage.step_units }
+    }
+
+    unit -= stage.units
+    steps_before += stage.units / stage.step_units
+  }
+
+  panic("a column's middle is on the line")
+}
+
+// Each name starts where its stage does, and is cut short if the stage is narrow.
+fn stage_names(yard: Yard, columns: [Column]) -> Text {
+  var line = ""
+  for span in columns.chunks_by(column => column.stage) {
+    var label: Text = "|{yard.stages[span[0].stage].name}"
+    while unicode.display_width(label) > span.size { _ = label.pop() }
+    line.add(label + " ".repeat(span.size - unicode.display_width(label)))
+  }
+
+  line.trim_end()
+}
+
+fn step_marks(yard: Yard, columns: [Column]) -> Text {
+  var line = ""
+  for span in columns.chunks_by(column => column.step) {
+    if yard.stages[span[0].stage].step_units == 1 {
+      line.add("·".repeat(span.size))
+    } else {
+      line.add(if span.size == 1 { "=" } else { "[{"=".repeat(span.size - 2)}]" })
+    }
+  }
+
+  line
+}
+
+fn bands(yard: Yard, lineup: Lineup, stints: [List<Stint>], panel: Int, columns: [Column]) -> Text {
+  var line = ""
+  for place, painter in lineup {
+    stint = stints[place][panel]
+    length = columns.count(column => stint.from <= column.step < stint.to)
+    if length == 0 { continue }
+
+    // An initial that isn't one column wide would push the rest of the row out of line.
+    initial = yard.painters[painter].name.chars.first().map(c => "{c}") else ""
+    line.add(if unicode.display_width(initial) == 1 { initial } else { shade(place) })
+    line.add(shade(place).repeat(length - 1))
+  }
+
+  line
+}
+
+// Returns how long the line took to deliver the panels in `from..to`.
+fn time_for(deliveries: [Int], from: Int, to: Int) -> Int {
+  deliveries[to - 1] - if from == 0 { 0 } else { deliveries[from - 1] }
+}
+
+// Some panels in a row, and how long they took.
+data Run { panels: Int, seconds: Int }
+
+fn Run.rate(self) -> F64 { F64(@panels) / F64(@seconds) }
+
+// Splits the order into runs, and draws each one's output as a bar that stands on zero.
+fn output_line(deliveries: [Int]) -> Text {
+  run_size = deliveries.size.ceil_div(width)
+  var runs = List<Run>()
+  for from in 0..deliveries.size by run_size {
+    to = min(from + run_size, deliveries.size)
+    runs.push(Run { panels: to - from, seconds: time_for(deliveries, from, to) })
+  }
+
+  peak = runs.max_by(run => run.rate()) else panic("an order has a panel")
+  bars = runs.map(run => {
+    height = (F64(levels.size) * run.rate() / peak.rate()).round().to_int_clamped(1, levels.size)
+    levels[height - 1]
+  })
+
+  top = format.output(peak.panels, peak.seconds)
+  caption = "Output over the order, {run_size.with_noun("panel", "panels")} to a bar"
+  "\n{caption} (█ is {top} an hour):\n{bars.join("")}\n"
+}

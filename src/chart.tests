@@ -1,0 +1,51 @@
+// Ten columns to a unit, and five steps.
+const shop = Yard.parse(
+  "stage priming 2 in steps of 2\nstage coloring 4\npainter Asha 1\npainter Bilal 1\npainter 李 1"
+)
+
+// Two painters' stints, for panels that are handed over at these boundaries, a minute apart.
+fn handed_over_at(boundaries: [Int]) -> List<List<Stint>> {
+  [
+    boundaries.map(to => Stint { from: 0, to, took_at: 0, gave_at: 0 }),
+    List.filled_by(boundaries.size, panel => {
+      Stint { from: boundaries[panel], to: 5, took_at: 0, gave_at: 60 * (panel + 1) }
+    }),
+  ]
+}
+
+test "shows the first and last panels, with a band for each painter who worked on them" {
+  expect handovers(shop, [1, 0], handed_over_at([0, 1, 2, 2, 4]), 3) == """
+           |priming            |coloring
+    panel  [==================]········································  interval
+        1  A▒▒▒▒▒▒▒▒▒▒▒▒▒▒▒▒▒▒▒▒▒▒▒▒▒▒▒▒▒▒▒▒▒▒▒▒▒▒▒▒▒▒▒▒▒▒▒▒▒▒▒▒▒▒▒▒▒▒▒    1m 00s
+        2  B░░░░░░░░░░░░░░░░░░░A▒▒▒▒▒▒▒▒▒▒▒▒▒▒▒▒▒▒▒▒▒▒▒▒▒▒▒▒▒▒▒▒▒▒▒▒▒▒▒    1m 00s
+        …
+        5  B░░░░░░░░░░░░░░░░░░░░░░░░░░░░░░░░░░░░░░░░░░░░░░░░░A▒▒▒▒▒▒▒▒▒    1m 00s
+
+    Output over the order, 1 panel to a bar (█ is 60.000 an hour):
+    █████
+
+    """
+}
+
+expect not handovers(shop, [1, 0], handed_over_at([0, 1, 2]), 3).contains("…")
+
+test "a wide initial is left out" {
+  columns = List.filled_by(width, index => column_at(shop, index))
+  expect bands(shop, [2, 0], handed_over_at([1]), 0, columns)
+    == "░".repeat(20) + "A" + "▒".repeat(39)
+}
+
+test "narrow stages and steps keep to their columns" {
+  long = Yard.parse("stage priming 40 in steps of 10\nstage 塗装 40\nstage c 520\npainter a 1")
+  columns = List.filled_by(width, index => column_at(long, index))
+  expect stage_names(long, columns) == "|pri|塗 |c"
+  expect step_marks(long, columns) == "====" + "·".repeat(56)
+}
+
+expect output_line([80, 100, 110]).ends_with("(█ is 360.000 an hour):\n▁▄█\n")
+
+test "a long order's bars are runs of panels, and the last may be short" {
+  expect output_line(List.filled_by(61, panel => 60 * (panel + 1)))
+    == "\nOutput over the order, 2 panels to a bar (█ is 60.000 an hour):\n{"█".repeat(31)}\n"
+}
