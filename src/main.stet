@@ -1,5 +1,6 @@
 import cli
 import io
+import ./balance
 import ./brigade { Lineup }
 import ./chart
 import ./comparison
@@ -55,8 +56,13 @@ fn close_up(title: Str, yard: Yard, score: Score, options: Options) -> Text {
     panic("a lineup takes the same time on every run")
   }
 
-  "{title}: {lineups.names(yard, score.lineup)}\n"
-    + chart.handovers(yard, score.lineup, stints, options.rows)
+  parts: List<Text> = [
+    "{title}: {lineups.names(yard, score.lineup)}\n{balance.verdict(yard, stints)}",
+    chart.handovers(yard, score.lineup, stints, options.rows),
+    balance.shares(yard, score.lineup, stints),
+  ]
+
+  parts.join("\n")
 }
 
 fn compare(yard: Yard, options: Options) -> u8 {
