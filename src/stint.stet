@@ -60,23 +60,98 @@ fn Trail.start_behind(self, route: Route, step: Size, ready_at: Int) -> Int? {
   if start < @arrival_at(route, step + 1) { start } else { none }
 }
 
+spec fn end_of(trail: Trail, step: Int) -> Int { trail.step_ends[step - trail.from] }
+
+spec fn start_of(trail: Trail, route: Route, step: Int) -> Int {
+  end_of(trail, step) - route.step_times[step]
+}
+
+// When a painter who took a panel at `took_at` had brought it as far as a boundary.
+spec fn reached_at(trail: Trail, took_at: Int, boundary: Int) -> Int {
+  if boundary == trail.from { took_at } else { end_of(trail, boundary - 1) }
+}
+
+// When a painter who turned back at the end of this trail could first be at a boundary.
+spec fn back_at(trail: Trail, route: Route, boundary: Int) -> Int {
+  trail.turned_at + route.walk_times[trail.to()] - route.walk_times[boundary]
+}
+
+// When a step could start behind this trail, for a painter who reaches it at `reached`.
+spec fn clear_at(ahead: Trail?, step: Int, reached: Int) -> Int {
+  if ahead is some(trail) and step >= trail.from {
+    max(reached, end_of(trail, step))
+  } else {
+    reached
+  }
+}
+
 // Paints until the painter ahead takes the panel over. `ahead` is their trail on the panel before
 // this one. The last painter has nobody ahead, and so finishes the panel.
 pub fn Panel.paint(edit self, route: Route, ahead: Trail?) -> Trail {
-  from = @steps_done
-  var step_ends = List<Int>(), now = @ready_at
-  for step in from..route.step_times.size {
+  require @steps_done <= route.step_times.size
+  require if ahead is some(trail) {
+    @steps_done <= trail.from and trail.to() <= route.step_times.size
+  }
+
+  // The stint carries on from just where the panel was, and the panel leaves just where it ends.
+  claim result.from == old @steps_done and @steps_done == result.to()
+  claim @ready_at == result.turned_at
+  claim if ahead is none { @steps_done == route.step_times.size }
+
+  // Each step gets its whole time, after the step before it, and the panel is only let go of then.
+  claim every step in result.from..@steps_done {
+    start_of(result, route, step) >= reached_at(result, old @ready_at, step)
+  }
+
+  claim @ready_at >= reached_at(result, old @ready_at, @steps_done)
+
+  // The painter never gets past the one ahead, or enters a step before that one has finished it.
+  claim if ahead is some(trail) {
+    @steps_done <= trail.to() and every step in trail.from..@steps_done {
+      start_of(result, route, step) >= end_of(trail, step)
+    }
+  }
+
+  // Nor do the two pass each other as the one ahead walks back.
+  claim if ahead is some(trail) {
+    @ready_at >= back_at(trail, route, @steps_done) and every step in result.from..@steps_done {
+      start_of(result, route, step) < back_at(trail, route, step + 1)
+    }
+  }
+
+  // The painter never idles. Each step starts as soon as it can, they stop only where the one ahead
+  // bars the way, and the panel changes hands as soon as both of them are there.
+  claim every step in result.from..@steps_done {
+    start_of(result, route, step) == clear_at(ahead, step, reached_at(result, old @ready_at, step))
+  }
+
+  claim if ahead is some(trail) and @steps_done < trail.to() {
+    clear_at(ahead, @steps_done, reached_at(result, old @ready_at, @steps_done))
+      >= back_at(trail, route, @steps_done + 1)
+  }
+
+  claim @ready_at == reached_at(result, old @ready_at, @steps_done)
+    or ahead is some(trail) and @ready_at == back_at(trail, route, @steps_done)
+
+  var own = Trail { from: @steps_done }, now = @ready_at
+  for step in own.from..route.step_times.size {
+    invariant own.from == @steps_done
+      and own.to() == step
+      and now == reached_at(own, @ready_at, step)
+    invariant if ahead is some(trail) { step <= trail.to() }
+    invariant every done in own.from..step {
+      start_of(own, route, done) == clear_at(ahead, done, reached_at(own, @ready_at, done))
+        and if ahead is some(trail) { start_of(own, route, done) < back_at(trail, route, done + 1) }
+    }
+
     if ahead is some(trail) { now = trail.start_behind(route, step, now) else break }
     now += route.step_times[step]
-    step_ends.push(now)
+    own.step_ends.push(now)
   }
 
-  @steps_done = from + step_ends.size
-  @ready_at = if ahead is some(trail) {
-    max(now, trail.arrival_at(route, @steps_done))
-  } else {
-    now
-  }
-
-  Trail { from, step_ends, turned_at: @ready_at }
+  if ahead is some(trail) { now = max(now, trail.arrival_at(route, own.to())) }
+  own.turned_at = now
+  @steps_done = own.to()
+  @ready_at = now
+  own
 }
