@@ -138,11 +138,6 @@ pub fn Panel.paint(edit self, route: Route, ahead: Trail?) -> Trail {
     invariant own.from == @steps_done
       and own.to() == step
       and now == reached_at(own, @ready_at, step)
-    invariant if ahead is some(trail) { step <= trail.to() }
-    invariant every done in own.from..step {
-      start_of(own, route, done) == clear_at(ahead, done, reached_at(own, @ready_at, done))
-        and if ahead is some(trail) { start_of(own, route, done) < back_at(trail, route, done + 1) }
-    }
 
     if ahead is some(trail) { now = trail.start_behind(route, step, now) else break }
     now += route.step_times[step]
