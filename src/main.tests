@@ -1,5 +1,7 @@
 // These tests run the real main on a simulated machine.
-import server/scenarios { CommandResult, run_command }
+import server/scenarios { CommandResult, run_command, write_file }
+import ./format
+import ./model
 
 fn with_tool(scene: fn()) {
   scenarios.run(
@@ -50,5 +52,27 @@ test "says what's wrong with a yard" with scenarios {
     expect run_command("endless")
       == refused(1, "the order could take more seconds than the clock can count")
     expect run_command("missing") == refused(2, "\"missing\": no such file or folder")
+  })
+}
+
+type Pace = Int where 1 <= it <= 6
+
+test "no lineup is quicker in the model than the recommended one" (paces: [[Pace; 2]; 3])
+    with scenarios {
+  var text = "stage priming 4 in steps of 2\nstage coloring 7\nwalk 1"
+  for index, own in paces { text.add("\npainter p{index} {own[0]} {own[1]}") }
+  shop = Yard.parse(text)
+  timed = [[0, 1, 2], [0, 2, 1], [1, 0, 2], [1, 2, 0], [2, 0, 1], [2, 1, 0]].map(order => {
+    (model.run(shop, order, 8)[2][7].gave_at, "p{order[0]},p{order[1]},p{order[2]}")
+  })
+
+  with_tool(() => {
+    write_file("drawn", text)
+    report = run_command("drawn --panels 8").stdout
+    (seconds, names) = timed.first_where(((_, order)) => report.contains("Recommended: {order},"))
+      else panic("one of them is recommended")
+    expect timed.all(((other, _)) => seconds <= other)
+    expect report.contains("{names}, at {format.output(8, seconds)} panels an hour.")
+    expect report.contains("RECOMMENDED: {names}\n")
   })
 }
