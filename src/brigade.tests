@@ -94,3 +94,12 @@ test "an order that only just fits on the clock runs" (sketch: Sketch) {
     == [model_time(small, as_listed(small), sketch.panels) * scale]
   expect not fits_on_clock(large, 2 * sketch.panels)
 }
+
+const specialists: Str = embed "../yards/specialists.txt"
+
+test "the two best lineups of the specialists' yard take as long as in the model" {
+  shop = Yard.parse(specialists)
+  best: List<Lineup> = [[2, 1, 4, 0, 3], [0, 1, 4, 2, 3]]
+  expect best.map(lineup => model_time(shop, lineup, 200)) == [129_698, 129_901]
+  expect measure(shop, best, 200) == [129_698, 129_901]
+}
