@@ -16,3 +16,24 @@ SPEC.md is a short brief, so these were decided here.
 4. No lineup that was tried has a higher measured output than the recommended one.
 5. The same yard gives the same report, however the threads are scheduled, and the line never jams.
 6. A painter only ever shakes hands with the two painters beside them. There's no shared clock.
+
+## Other rules that a user would notice
+- Time is in whole seconds. A single unit of work is never split, so a takeover waits for its end.
+- The day starts with everybody at the start of an empty line, so the last painter does all of the
+  first panel. Only the order's panels are started, and all of them are finished.
+- A painter doesn't start a step once the one ahead has entered it on the way back. If both get to
+  it in the same second, the one who's coming back goes first.
+- "Slowest" means the longest time for a whole panel alone. Equals keep the yard's order.
+- If the crew has more orders than `--tries`, it tries slowest first, the orders that are the fewest
+  swaps of neighbors from that, and fastest first.
+- Of lineups that tie, the first that was tried is recommended.
+- `--lineup` may leave painters out. A lineup that's given twice is tried once.
+- Besides the `--top` best, the ranking always shows the last lineup, and slowest first if it was tried.
+- Handovers "settle" if, in the second half of the order, none moves by more than a tenth of the
+  line. Cycles of up to 12 panels are named. An order of fewer than 6 panels isn't judged.
+- A painter's "waiting" includes the time between their last panel and the end of the order.
+- A chart is 60 columns wide, so on a longer line a very short stint may not show.
+- A name is one word, with no comma or control character. `#` starts a comment.
+- There can be at most 256 painters, which is the most threads that the runtime starts.
+- An order is refused if, at the slowest paces, it could take 2^63 seconds. One that's too large for
+  memory ends with exit code 102.
