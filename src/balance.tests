@@ -16,6 +16,28 @@ expect find_cycle(handed_over_at([0, 3, 5, 3, 5, 3, 5])) == Cycle { from: 1, per
 expect find_cycle(handed_over_at([0, 1, 3, 5, 3, 5])) is none
 expect find_cycle(handed_over_at([0, 1, 2, 3, 4, 5, 5, 5])) is none
 
+// An order whose handover point moves up a boundary with each panel, and then starts again.
+fn cycling(period: Int, panels: Int) -> List<List<Stint>> {
+  handed_over_at(List.filled_by(panels, panel => panel % period))
+}
+
+test "a cycle of up to 12 panels is named, and a longer one isn't" {
+  period = each(2..=12)
+  expect verdict(shop, cycling(period, 60))
+    .ends_with("From panel 1 on, they repeat every {period} panels.\n")
+  expect not verdict(shop, cycling(13, 60)).contains("From panel")
+}
+
+test "a cycle has to be seen three times" {
+  expect find_cycle(cycling(12, 36)) == Cycle { from: 0, period: 12 }
+  expect find_cycle(cycling(12, 35)) is none
+}
+
+test "a cycle is one that every handover keeps to" {
+  stints = [cycling(2, 30)[0], cycling(3, 30)[0], cycling(1, 30)[1]]
+  expect find_cycle(stints) == Cycle { from: 0, period: 6 }
+}
+
 test "handovers settle if they stay within a tenth of the line, counted in units" {
   expect verdict(shop, handed_over_at([0, 9, 5, 5, 5, 5])) == """
     The handovers settle: in the second half of the order, none of them moves.
@@ -24,6 +46,8 @@ test "handovers settle if they stay within a tenth of the line, counted in units
     """
   expect verdict(shop, handed_over_at([0, 9, 9, 5, 7, 6]))
     == "The handovers settle: in the second half of the order, each stays within 2 units.\n"
+  expect verdict(shop, handed_over_at([0, 9, 9, 5, 8, 6]))
+    == "The handovers swing: in the second half of the order, one moves by 3 units.\n"
   expect verdict(shop, handed_over_at([0, 1, 0, 1, 0, 1])) == """
     The handovers swing: in the second half of the order, one moves by 4 units.
     From panel 1 on, they repeat every 2 panels.
