@@ -47,13 +47,21 @@ fn longest_order(yard: Yard, panels: Positive) -> Int? {
   panel_time.checked_mul(panels)
 }
 
+// Returns how many lineups to run together.
+fn batch_size(step_count: Positive) -> Int {
+  // However long the line is, a lineup gets run. Several only run together if their trails fit.
+  claim 1 <= result <= max_lineups_at_once
+  claim result == 1 or result * step_count <= steps_at_once
+
+  (steps_at_once / step_count).clamp(1, max_lineups_at_once)
+}
+
 // Returns how long each lineup takes to deliver the order.
 pub fn measure(yard: Yard, lineups: [Lineup], panels: Positive) -> List<Int> {
   require fits_on_clock(yard, panels)
 
-  batch_size = (steps_at_once / yard.step_count()).clamp(1, max_lineups_at_once)
   var times = List<Int>()
-  for batch in lineups.chunks(batch_size) {
+  for batch in lineups.chunks(batch_size(yard.step_count())) {
     for timesheets in run_together(yard, batch, panels, keeps_stints: false) {
       times.push(timesheets[timesheets.size - 1].left_at)
     }

@@ -78,6 +78,14 @@ test "times stay in order across batches" {
   expect measure(shop, lineups, 2) == lineups.map(lineup => model_time(shop, lineup, 2))
 }
 
+test batch_size {
+  1               => 256
+  1 << 15         => 128
+  1 << 22         => 1
+  (1 << 22) + 1   => 1
+  Int.max_value() => 1
+}
+
 test "an order that only just fits on the clock runs" (sketch: Sketch) {
   small = sketch.yard()
   scale = Int.max_value() / (longest_order(small, sketch.panels) else panic("it's small"))

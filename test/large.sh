@@ -19,3 +19,17 @@ grep -Eq '^▒  b .* units? (299999|30000[01])( |$)' report
 
 "$PROGRAM" --panels 10000 > report
 grep -q '^Recommended: Bilal,Dawood,Asha,Chandra, ' report
+
+# A line of more than 2^22 steps is run one lineup at a time. Alone, b takes 5,000,000 s a panel.
+# Behind b, a starts the second panel 1 s in and does half of it, so the pair needs 7,500,001 s.
+printf 'stage coloring 5000000\npainter a 2\npainter b 1\n' > line
+"$PROGRAM" line --panels 2 --lineup a --lineup b --lineup a,b > report
+grep -Eq '^1\* +a,b +2083h 20m 01s ' report
+grep -Eq '^2 +b +2777h 46m 40s ' report
+grep -Eq '^3 +a +5555h 33m 20s ' report
+
+# One that's too long for memory ends with exit code 102.
+printf 'stage coloring 9000000000000000000\npainter a 1\n' > line
+status=0
+"$PROGRAM" line --panels 1 > report 2> errors || status=$?
+test $status = 102
