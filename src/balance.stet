@@ -3,8 +3,8 @@ import unicode
 import ./brigade { Lineup }
 import ./chart
 import ./format
+import ./route { Route }
 import ./shift { Stint }
-import ./stint { Route }
 import ./yard { Yard }
 
 // A longer cycle wouldn't look like a pattern to anybody on the floor.

@@ -6,8 +6,8 @@
 // Nor can the line jam, since every wait is for an earlier place or an earlier panel.
 import cores
 import ./handshake { Links, Neighbor }
+import ./route { Route }
 import ./shift { Place, Shift, Stint, Timesheet }
-import ./stint { Route }
 import ./yard { Positive, Yard }
 
 // A painter's thread works in many lineups at once. While it waits for a neighbor in one it gets on

@@ -1,7 +1,8 @@
 // One painter's whole day in one lineup. Every panel passes through every painter's hands, in
 // order, though it may be taken from them before they've done anything to it.
 import ./handshake { Neighbor, Outbox }
-import ./stint { Panel, Route, Trail }
+import ./route { Route }
+import ./stint { Panel, Trail }
 import ./yard { Positive }
 
 // One painter had a panel from one boundary to another, between these two times.

@@ -3,29 +3,7 @@
 // The line is a row of steps, and boundary `b` is the place just before step `b`. A step has room
 // for one painter, who is either painting in it or walking back through it. Panels only wait and
 // change hands at boundaries, which is what makes a step uninterruptible.
-import ./yard { Painter, Positive, Seconds, Yard }
-
-// The line as one painter finds it. `walk_times[b]` is the time to walk from boundary `b` back to
-// the start.
-pub data Route { step_times: List<Positive>, walk_times: List<Seconds> }
-  where walk_times.size == step_times.size + 1
-
-pub fn Route.new(yard: Yard, painter: Painter) -> Route {
-  var step_times = List<Positive>(), walk_times: List<Seconds> = [0], units = 0
-
-  // A line that's too long for memory is found out here, before it has filled any.
-  walk_times.reserve(yard.step_count())
-  for index, stage in yard.stages {
-    step_count = stage.units / stage.step_units
-    step_times.grow_by(step_count, stage.step_units * painter.paces[index])
-    for _ in 0..step_count {
-      units += stage.step_units
-      walk_times.push(units * yard.walk)
-    }
-  }
-
-  Route { step_times, walk_times }
-}
+import ./route { Route }
 
 // A panel can't be copied, so only one painter ever has it, and only `paint` advances it. Whoever
 // has it can start on it at `ready_at`.
@@ -33,7 +11,11 @@ pub unique type Panel { pub readonly steps_done: Size, pub readonly ready_at: In
 
 // Returns a blank panel for the first painter, once they've walked back from their last stint.
 pub fn Panel.fetch(route: Route, last: Trail) -> Panel {
+  require last.to() <= route.step_times.size
+
+  // Nothing has been done to it, and it's ready just as they get back to the start.
   claim result.steps_done == 0
+  claim result.ready_at == back_at(last, route, 0)
 
   Panel { steps_done: 0, ready_at: last.arrival_at(route, 0) }
 }

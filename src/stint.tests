@@ -1,4 +1,5 @@
 import ./model { Sketch }
+import ./yard { Seconds }
 
 // Four steps of 10 seconds, and `walk` seconds to walk back through each.
 fn even_route(walk: Seconds) -> Route {
@@ -10,12 +11,6 @@ fn painted(route: Route, steps_done: Size, ready_at: Int, ahead: Trail?) -> Trai
   trail = panel.paint(route, ahead)
   expect panel.steps_done == trail.to() and panel.ready_at == trail.turned_at
   trail
-}
-
-test "a route has a step for each coat, and for each unit of the other stages" {
-  shop = Yard.parse("stage priming 6 in steps of 3\nstage coloring 2\npainter Asha 5 7\nwalk 2")
-  expect Route.new(shop, shop.painters[0])
-    == Route { step_times: [15, 15, 7, 7], walk_times: [0, 6, 12, 14, 16] }
 }
 
 test "the first painter walks back to the start for a blank panel" {

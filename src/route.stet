@@ -1,0 +1,82 @@
+// Turns a yard's stages into the row of steps that the rules of the line are about.
+import ./yard { Painter, Positive, Seconds, Stage, Yard }
+
+// The line as one painter finds it. `walk_times[b]` is the time to walk from boundary `b` back to
+// the start.
+pub data Route { step_times: List<Positive>, walk_times: List<Seconds> }
+  where walk_times.size == step_times.size + 1
+
+// A step is the units `from..to` of a panel's work, counted from the start of the line.
+pub spec data Step { stage: Int, from: Int, to: Int }
+
+pub spec fn units_in(stages: [Stage]) -> Int { stages.sum(stage => Int(stage.units)) }
+
+pub spec fn steps_of(stages: [Stage]) -> [Step] {
+  // The steps follow one another from the first unit to the last, so each unit is in just one.
+  claim if result.size > 0 { result[0].from == 0 }
+  claim every index in 1..result.size { result[index].from == result[index - 1].to }
+  claim (if result.size > 0 { result[result.size - 1].to } else { 0 }) == units_in(stages)
+
+  // Each lies within a stage, and is as long as that stage's uninterruptible steps.
+  claim every step in result {
+    0 <= step.stage < stages.size
+      and step.to - step.from == stages[step.stage].step_units
+      and units_in(stages[..step.stage]) <= step.from
+      and step.to <= units_in(stages[..=step.stage])
+  }
+
+  stage = stages.last() else return []
+  earlier = stages[..stages.size - 1]
+  steps_of(earlier) + range_list(0, stage.units / stage.step_units).map(index => Step {
+    stage: earlier.size,
+    from: units_in(earlier) + index * stage.step_units,
+    to: units_in(earlier) + (index + 1) * stage.step_units,
+  })
+}
+
+// Each step takes the time of all its units, at the painter's pace for its stage.
+pub spec fn has_paces(step_times: [Positive], steps: [Step], paces: [Positive]) -> Bool {
+  step_times.size == steps.size and every index, step in steps {
+    paces.get(step.stage) is some(pace) and step_times[index] == (step.to - step.from) * pace
+  }
+}
+
+// Walking back from the end of a step takes `walk` for each unit up to there.
+pub spec fn has_walks(walk_times: [Seconds], steps: [Step], walk: Int) -> Bool {
+  walk_times.size == steps.size + 1
+    and walk_times[0] == 0
+    and every index, step in steps { walk_times[index + 1] == step.to * walk }
+}
+
+pub fn Route.new(yard: Yard, painter: Painter) -> Route {
+  claim has_paces(result.step_times, steps_of(yard.stages), painter.paces)
+  claim has_walks(result.walk_times, steps_of(yard.stages), yard.walk)
+
+  var step_times = List<Positive>(), walk_times: List<Seconds> = [0], units = 0
+
+  // A line that's too long for memory is found out here, before it has filled any.
+  walk_times.reserve(yard.step_count())
+  for index, stage in yard.stages {
+    invariant units == units_in(yard.stages[..index])
+    invariant has_paces(step_times, steps_of(yard.stages[..index]), painter.paces)
+    invariant has_walks(walk_times, steps_of(yard.stages[..index]), yard.walk)
+
+    spec first = step_times.size
+    spec steps = steps_of(yard.stages[..=index])
+    prove yard.stages[..=index][..index] == yard.stages[..index]
+    step_count = stage.units / stage.step_units
+    prove steps.size == first + step_count
+    prove step_count * stage.step_units == stage.units
+    step_times.grow_by(step_count, stage.step_units * painter.paces[index])
+    for done in 0..step_count {
+      invariant units == units_in(yard.stages[..index]) + done * stage.step_units
+      invariant has_walks(walk_times, steps[..first + done], yard.walk)
+
+      units += stage.step_units
+      prove steps[first + done].to == units
+      walk_times.push(units * yard.walk)
+    }
+  }
+
+  Route { step_times, walk_times }
+}
