@@ -19,6 +19,14 @@ const steps_at_once = 1 << 22
 // Indexes into the yard's painters, from the one who starts panels to the one who finishes them.
 pub type Lineup = List<Int> where it.size >= 1
 
+// Everybody in a lineup is one of the crew, and has one place. Otherwise some place would have no
+// thread, and the line would jam.
+pub spec fn is_staffed(lineup: [Int], crew_size: Int) -> Bool {
+  every place, painter in lineup {
+    0 <= painter < crew_size and every earlier in 0..place { lineup[earlier] != painter }
+  }
+}
+
 // A painter hands in a timesheet after their last panel, and no painter reads one.
 port Office {
   hand_in(seat: Int, take timesheet: Timesheet)
@@ -59,6 +67,7 @@ fn batch_size(step_count: Positive) -> Int {
 // Returns how long each lineup takes to deliver the order.
 pub fn measure(yard: Yard, lineups: [Lineup], panels: Positive) -> List<Int> {
   require fits_on_clock(yard, panels)
+  proved require every lineup in lineups { is_staffed(lineup, yard.painters.size) }
 
   var times = List<Int>()
   for batch in lineups.chunks(batch_size(yard.step_count())) {
@@ -73,6 +82,7 @@ pub fn measure(yard: Yard, lineups: [Lineup], panels: Positive) -> List<Int> {
 // Returns every stint of a lineup, by place and then by panel.
 pub fn trace(yard: Yard, lineup: Lineup, panels: Positive) -> List<List<Stint>> {
   require fits_on_clock(yard, panels)
+  proved require is_staffed(lineup, yard.painters.size)
 
   run_together(yard, [lineup], panels, keeps_stints: true)[0].map(timesheet => timesheet.stints)
 }
@@ -85,6 +95,8 @@ fn run_together(
   panels: Positive,
   keeps_stints: Bool,
 ) -> List<List<Timesheet>> {
+  proved require every lineup in lineups { is_staffed(lineup, yard.painters.size) }
+
   crew_size = yard.painters.size
   var links = handshake.new_links(lineups.size * crew_size)
   var trays = List.filled_by(lineups.size * crew_size, _ => Tray {})

@@ -1,11 +1,13 @@
 // Chooses the lineups to try, and reads and writes them as names.
-import ./brigade { Lineup }
+import ./brigade { Lineup, is_staffed }
 import ./yard { Painter, Positive, Yard }
 
 pub type BadLineup = unknown(Text) | repeated(Text)
 
 // Reads names with commas between them, such as "Bilal,Asha". Painters may be left out.
 pub fn parse(yard: Yard, text: Str) -> Lineup {
+  claim if succeeds { is_staffed(result, yard.painters.size) }
+
   var lineup = List<Int>()
   for part in text.split(',') {
     name = part.trim()
@@ -22,8 +24,14 @@ pub fn names(yard: Yard, lineup: Lineup) -> Text {
   lineup.map(painter => yard.painters[painter].name).join(",")
 }
 
+spec fn is_whole_crew(lineup: [Int], yard: Yard) -> Bool {
+  lineup.size == yard.painters.size and is_staffed(lineup, yard.painters.size)
+}
+
 // Returns the whole crew, ordered by how long each would take over a panel alone.
 pub fn slowest_first(yard: Yard) -> Lineup {
+  claim is_whole_crew(result, yard)
+
   List
     .filled_by(yard.painters.size, painter => painter)
     .sorted_by(painter => -time_alone(yard, yard.painters[painter]))
@@ -41,12 +49,20 @@ fn time_alone(yard: Yard, painter: Painter) -> Int {
 // there, and goes on to those that are one swap of neighbors away, then two, and so on. The last
 // try is kept for the opposite order, as a contrast.
 pub fn candidates(yard: Yard, tries: Positive) -> List<Lineup> {
+  claim 1 <= result.size <= tries
+  claim every lineup in result { is_whole_crew(lineup, yard) }
+
   first = slowest_first(yard)
   var found: List<Lineup> = [first], seen = Set.of([first]), next = 0
   while next < found.size and found.size < tries {
+    invariant every lineup in found { is_whole_crew(lineup, yard) }
+
     for place in 1..first.size {
+      invariant every lineup in found { is_whole_crew(lineup, yard) }
+
       var swapped: List<Int> = found[next]
       swapped.swap(place - 1, place)
+      prove is_whole_crew(swapped, yard)
       if found.size < tries and seen.add(swapped) { found.push(swapped) }
     }
 
@@ -54,6 +70,7 @@ pub fn candidates(yard: Yard, tries: Positive) -> List<Lineup> {
   }
 
   opposite: Lineup = first.reversed()
+  prove is_whole_crew(opposite, yard)
   if found.size >= 2 and not seen.has(opposite) { found[found.size - 1] = opposite }
   found
 }

@@ -1,7 +1,7 @@
 import cli
 import io
 import ./balance
-import ./brigade { Lineup }
+import ./brigade { Lineup, is_staffed }
 import ./chart
 import ./comparison
 import ./lineups { BadLineup }
@@ -43,6 +43,10 @@ fn report_bad_lineup(bad: BadLineup) -> u8 {
 }
 
 fn choose_lineups(yard: Yard, options: Options) -> List<Lineup> {
+  claim if succeeds {
+    result.size >= 1 and every lineup in result { is_staffed(lineup, yard.painters.size) }
+  }
+
   if options.lineup.is_empty() { return lineups.candidates(yard, options.tries) }
   var chosen = List<Lineup>()
   for names in options.lineup { chosen.push_unique(lineups.parse(yard, names)) }
@@ -51,6 +55,8 @@ fn choose_lineups(yard: Yard, options: Options) -> List<Lineup> {
 
 // Keeping every lineup's stints would take a lot of memory, so one that's charted is run again.
 fn close_up(title: Str, yard: Yard, score: Score, options: Options) -> Text {
+  proved require is_staffed(score.lineup, yard.painters.size)
+
   stints = brigade.trace(yard, score.lineup, options.panels)
   if stints[stints.size - 1][options.panels - 1].gave_at != score.seconds {
     panic("a lineup takes the same time on every run")
