@@ -4,3 +4,7 @@ stet 55 sha384:26ddffcae810c9e652173bd82c143449b901fbec22662ef3d37be99e9c436ea6b
 limits src/main.stet
   may run nothing
   may read $1
+
+  // Painters are only woken by their mail, and have no clock to share.
+  only src/handshake may use tasks.Notify.wake_all
+  nobody may use Clock

@@ -5,7 +5,7 @@
 // thread keeps its own simulated time, and the results don't depend on how threads are scheduled.
 // Nor can the line jam, since every wait is for an earlier place or an earlier panel.
 import cores
-import ./handshake { Links, Neighbor }
+import ./handshake { Links, Neighbor, Outbox }
 import ./route { Route }
 import ./shift { Place, Shift, Stint, Timesheet }
 import ./yard { Positive, Yard }
@@ -22,7 +22,7 @@ pub type Lineup = List<Int> where it.size >= 1
 // Everybody in a lineup is one of the crew, and has one place. Otherwise some place would have no
 // thread, and the line would jam.
 pub spec fn is_staffed(lineup: [Int], crew_size: Int) -> Bool {
-  every place, painter in lineup {
+  lineup.size <= crew_size and every place, painter in lineup {
     0 <= painter < crew_size and every earlier in 0..place { lineup[earlier] != painter }
   }
 }
@@ -97,11 +97,18 @@ fn run_together(
 ) -> List<List<Timesheet>> {
   proved require every lineup in lineups { is_staffed(lineup, yard.painters.size) }
 
+  claim never uses Links except [run_painter]
+
   crew_size = yard.painters.size
   var links = handshake.new_links(lineups.size * crew_size)
   var trays = List.filled_by(lineups.size * crew_size, _ => Tray {})
   with Links = edit links, Office = edit trays {
-    cores.each(crew_size, painter => run_painter(yard, painter, lineups, panels, keeps_stints))
+    cores.each(crew_size, painter => {
+      // A thread acts for its own painter, and for nobody else.
+      claim before run_painter(_, acting_for) { acting_for == painter }
+
+      run_painter(yard, painter, lineups, panels, keeps_stints)
+    })
   }
 
   List.filled_by(lineups.size, index => {
@@ -109,26 +116,76 @@ fn run_together(
   })
 }
 
-// All that one thread does.
-fn run_painter(yard: Yard, painter: Int, lineups: [Lineup], panels: Positive, keeps_stints: Bool) {
-  crew_size = yard.painters.size
-  var shifts = List<(Int, Shift)>()
-  for index, lineup in lineups {
-    position = lineup.find(painter) else continue
-    seat = index * crew_size + position
-    place = Place {
-      behind: lineup.get(position - 1).map(behind => Neighbor { painter: behind, link: seat - 1 }),
-      ahead: lineup.get(position + 1).map(ahead => Neighbor { painter: ahead, link: seat }),
-    }
+spec data Seating { lineups: [Lineup], crew_size: Int }
 
-    shifts.push((seat, Shift.new(place, panels, keeps_stints)))
+// Who has a seat, if anybody does.
+spec fn painter_at(seating: Seating, seat: Int) -> Int? {
+  if seat < 0 or seating.crew_size < 1 { return none }
+  lineup = try seating.lineups.get(seat / seating.crew_size)
+  lineup.get(seat % seating.crew_size)
+}
+
+// A link is only in use if it's between two seats of one lineup, and both are taken.
+spec fn is_in_use(seating: Seating, link: Int) -> Bool {
+  painter_at(seating, link) is not none
+    and painter_at(seating, link + 1) is not none
+    and link / seating.crew_size == (link + 1) / seating.crew_size
+}
+
+spec fn painter_behind(seating: Seating, link: Int) -> Int? {
+  if is_in_use(seating, link) { painter_at(seating, link) } else { none }
+}
+
+spec fn painter_ahead(seating: Seating, link: Int) -> Int? {
+  if is_in_use(seating, link) { painter_at(seating, link + 1) } else { none }
+}
+
+spec fn is_place_of(place: Place, painter: Int, seating: Seating) -> Bool {
+  painter_at(seating, place.seat) == painter
+    and (if place.behind is some(behind) {
+      painter_behind(seating, behind.link) == behind.painter
+        and painter_ahead(seating, behind.link) == painter
+    })
+    and (if place.ahead is some(ahead) {
+      painter_behind(seating, ahead.link) == painter
+        and painter_ahead(seating, ahead.link) == ahead.painter
+    })
+}
+
+// All that one thread does. It can't edit what it's given, so its ports are all that it shares.
+// None of them is a clock, and the Office never answers.
+fn run_painter(yard: Yard, painter: Int, lineups: [Lineup], panels: Positive, keeps_stints: Bool)
+    uses Links, Office, tasks {
+  require every lineup in lineups { lineup.size <= yard.painters.size }
+
+  spec seating = Seating { lineups, crew_size: yard.painters.size }
+
+  // A painter only uses the links on either side of their own seats, each from the right end.
+  claim before Links.put_trail(link, _) { painter_ahead(seating, link) == painter }
+  claim before Links.take_panel(link) { painter_ahead(seating, link) == painter }
+  claim before Links.take_trail(link) { painter_behind(seating, link) == painter }
+  claim before Links.put_panel(link, _) { painter_behind(seating, link) == painter }
+
+  // Mail is addressed to the painter at the other end, so that's who is woken.
+  claim before Outbox.send_trail(_, to, _) { painter_behind(seating, to.link) == to.painter }
+  claim before Outbox.send_panel(_, to, _) { painter_ahead(seating, to.link) == to.painter }
+
+  crew_size = yard.painters.size
+  var shifts = List<Shift>()
+  for index, lineup in lineups {
+    invariant every shift in shifts { is_place_of(shift.place, painter, seating) }
+
+    position = lineup.find(painter) else continue
+    shifts.push(Shift.new(Place.new(lineup, position, index * crew_size), panels, keeps_stints))
   }
 
   route = Route.new(yard, yard.painters[painter])
   handshake.poll_until(painter, crew_size, (edit outbox) => {
-    for edit seated in shifts { seated.1.advance(route, edit outbox) }
-    shifts.all(((_, shift)) => shift.is_over())
+    invariant every shift in shifts { is_place_of(shift.place, painter, seating) }
+
+    for edit shift in shifts { shift.advance(route, edit outbox) }
+    shifts.all(shift => shift.is_over())
   })
 
-  for (seat, shift) in take shifts { Office.hand_in(seat, shift.timesheet) }
+  for shift in take shifts { Office.hand_in(shift.place.seat, shift.timesheet) }
 }

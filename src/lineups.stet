@@ -17,6 +17,7 @@ pub fn parse(yard: Yard, text: Str) -> Lineup {
     lineup.push(painter)
   }
 
+  proof pigeonhole_in_range(lineup, painter => painter, 0, yard.painters.size)
   lineup
 }
 

@@ -11,18 +11,30 @@ pub data Stint { from: Int, to: Int, took_at: Int, gave_at: Int }
 // `stints` is empty unless they were asked for.
 pub data Timesheet { left_at: Int = 0, stints: List<Stint> = [] }
 
-// The only painters that this one can reach. The first has nobody behind, and the last nobody
-// ahead.
-pub data Place { behind: Neighbor?, ahead: Neighbor? }
+// A painter's seat, and the only painters that they can reach from it. The first has nobody behind,
+// and the last nobody ahead.
+pub data Place { seat: Int, behind: Neighbor?, ahead: Neighbor? }
+
+// A lineup's seats are numbered on from `first_seat`, and a link has the number of the seat behind
+// it.
+pub fn Place.new(lineup: [Int], position: Int, first_seat: Int) -> Place {
+  seat = first_seat + position
+  Place {
+    seat,
+    behind: lineup.get(position - 1).map(behind => Neighbor { painter: behind, link: seat - 1 }),
+    ahead: lineup.get(position + 1).map(ahead => Neighbor { painter: ahead, link: seat }),
+  }
+}
 
 pub type Shift {
-  place: Place,
+  pub readonly place: Place,
   panels_left: Int,
   keeps_stints: Bool,
   last_trail: Trail? = Trail {},  // It's here until the painter walks back for the next panel.
   panel: Panel? = none,
   pub readonly timesheet: Timesheet = Timesheet {},
 }
+  claim every method { @place == old @place }
 
 pub fn Shift.new(place: Place, panels: Positive, keeps_stints: Bool) -> Shift {
   Shift { place, panels_left: panels, keeps_stints }
