@@ -32,7 +32,7 @@ port Office {
   hand_in(seat: Int, take timesheet: Timesheet)
 }
 
-locked type Tray { timesheet: Timesheet = Timesheet {} }
+locked type Tray { timesheet: Timesheet? = none }
 
 Tray is Office {
   fn hand_in(edit self, _seat: Int, take timesheet: Timesheet) { @timesheet = timesheet }
@@ -64,16 +64,36 @@ fn batch_size(step_count: Positive) -> Int {
   (steps_at_once / step_count).clamp(1, max_lineups_at_once)
 }
 
+// This lineup was run on this order, and its own last painter let go of their last panel then.
+spec fn was_timed(yard: Yard, lineup: Lineup, panels: Int, seconds: Int) -> Bool {
+  any run_together(in_yard, batch, order_size, _) returned timesheets {
+    in_yard == yard and order_size == panels and any index in 0..batch.size {
+      batch[index] == lineup
+        and timesheets.get(index) is some(own)
+        and own.get(lineup.size - 1) is some(last)
+        and last.left_at == seconds
+    }
+  }
+}
+
 // Returns how long each lineup takes to deliver the order.
 pub fn measure(yard: Yard, lineups: [Lineup], panels: Positive) -> List<Int> {
   require fits_on_clock(yard, panels)
   proved require every lineup in lineups { is_staffed(lineup, yard.painters.size) }
 
+  // Every lineup is run, and gets its own time.
+  claim result.size == lineups.size
+  claim every index, seconds in result { was_timed(yard, lineups[index], panels, seconds) }
+
+  size = batch_size(yard.step_count())
   var times = List<Int>()
-  for batch in lineups.chunks(batch_size(yard.step_count())) {
-    for timesheets in run_together(yard, batch, panels, keeps_stints: false) {
-      times.push(timesheets[timesheets.size - 1].left_at)
-    }
+  while times.size < lineups.size {
+    invariant times.size <= lineups.size
+    invariant every index, seconds in times { was_timed(yard, lineups[index], panels, seconds) }
+
+    batch = lineups[times.size..].first_items(size)
+    timesheets = run_together(yard, batch, panels, keeps_stints: false)
+    times.append(timesheets.map(own => own[own.size - 1].left_at))
   }
 
   times
@@ -97,6 +117,16 @@ fn run_together(
 ) -> List<List<Timesheet>> {
   proved require every lineup in lineups { is_staffed(lineup, yard.painters.size) }
 
+  // Each lineup gets the timesheets from its own seats.
+  claim result.size == lineups.size
+  claim every index, own in result {
+    own.size == lineups[index].size and every position, timesheet in own {
+      timesheet.seat == index * yard.painters.size + position
+    }
+  }
+
+  // Every seat has a link to itself, and only the painters use them.
+  claim before handshake.new_links(count) { count == lineups.size * yard.painters.size }
   claim never uses Links except [run_painter]
 
   crew_size = yard.painters.size
@@ -112,8 +142,14 @@ fn run_together(
   }
 
   List.filled_by(lineups.size, index => {
-    trays[index * crew_size..][..lineups[index].size].map(tray => tray.timesheet)
+    List.filled_by(lineups[index].size, position => collect(trays, index * crew_size + position))
   })
+}
+
+fn collect(trays: [Tray], seat: Int) -> Timesheet {
+  timesheet = trays[seat].timesheet else panic("every seat hands in a timesheet")
+  if timesheet.seat != seat { panic("a timesheet goes in its own seat's tray") }
+  timesheet
 }
 
 spec data Seating { lineups: [Lineup], crew_size: Int }
@@ -169,6 +205,11 @@ fn run_painter(yard: Yard, painter: Int, lineups: [Lineup], panels: Positive, ke
   // Mail is addressed to the painter at the other end, so that's who is woken.
   claim before Outbox.send_trail(_, to, _) { painter_behind(seating, to.link) == to.painter }
   claim before Outbox.send_panel(_, to, _) { painter_ahead(seating, to.link) == to.painter }
+
+  // A painter only signs for their own seats.
+  claim before Office.hand_in(seat, timesheet) {
+    timesheet.seat == seat and painter_at(seating, seat) == painter
+  }
 
   crew_size = yard.painters.size
   var shifts = List<Shift>()

@@ -45,6 +45,8 @@ pub fn output_chart(yard: Yard, ranking: Ranking, panels: Positive, top: Positiv
 }
 
 pub fn recommendation(yard: Yard, ranking: Ranking, panels: Positive) -> Text {
+  claim result.starts_with("Recommended: {lineups.names(yard, ranking.recommended().lineup)}, at ")
+
   best = ranking.recommended()
   worst = ranking.worst()
   var text: Text = "Recommended: {lineups.names(yard, best.lineup)}, at "

@@ -47,6 +47,15 @@ fn choose_lineups(yard: Yard, options: Options) -> List<Lineup> {
     result.size >= 1 and every lineup in result { is_staffed(lineup, yard.painters.size) }
   }
 
+  // Without --lineup it's the candidates, and with it, every lineup that was asked for.
+  claim if options.lineup.is_empty() {
+    succeeds and result == lineups.candidates(yard, options.tries)
+  }
+
+  claim if succeeds {
+    every names in options.lineup { result.has(lineups.parse(yard, names)) }
+  }
+
   if options.lineup.is_empty() { return lineups.candidates(yard, options.tries) }
   var chosen = List<Lineup>()
   for names in options.lineup { chosen.push_unique(lineups.parse(yard, names)) }
@@ -72,6 +81,31 @@ fn close_up(title: Str, yard: Yard, score: Score, options: Options) -> Text {
 }
 
 fn compare(yard: Yard, options: Options) -> u8 {
+  // Every lineup that was chosen is measured on the whole order, and ranked by that time.
+  claim before brigade.measure(in_yard, measured, panels) {
+    in_yard == yard
+      and panels == options.panels
+      and last choose_lineups returned chosen
+      and measured == chosen
+  }
+
+  claim before Ranking.new(ranked, times) {
+    last brigade.measure(_, measured, _) returned found and ranked == measured and times == found
+  }
+
+  // The recommendation is made from that ranking, and so is the close-up under that title.
+  claim before comparison.recommendation(_, shown, _) {
+    last Ranking.new returned ranked and shown == ranked
+  }
+
+  claim before close_up(title, _, score, _) {
+    if title == "RECOMMENDED" {
+      last Ranking.new returned ranked and score == ranked.recommended()
+    }
+  }
+
+  claim if result == 0 { comparison.recommendation called }
+
   if not brigade.fits_on_clock(yard, options.panels) {
     return io.report(1, "paintline: the order could take more seconds than the clock can count")
   }

@@ -76,3 +76,35 @@ test "no lineup is quicker in the model than the recommended one" (paces: [[Pace
     expect report.contains("RECOMMENDED: {names}\n")
   })
 }
+
+// Each painter is quick at one stage, and the slowest at the last. So the best order is tried late.
+test "the best lineup is found, even if it isn't in the first batch" with scenarios {
+  text = """
+    stage a 2
+    stage b 2
+    stage c 2
+    stage d 2
+    stage e 2
+    stage f 2
+    painter p0 1 10 10 10 10 10
+    painter p1 11 1 11 11 11 11
+    painter p2 12 12 1 12 12 12
+    painter p3 13 13 13 1 13 13
+    painter p4 14 14 14 14 1 14
+    painter p5 15 15 15 15 15 1
+    """
+  shop = Yard.parse(text)
+  tried = lineups.candidates(shop, 720)
+  times = tried.map(lineup => model.run(shop, lineup, 12)[5][11].gave_at)
+  best = times.find_min_by(seconds => seconds) else panic("some were tried")
+  expect best >= 512
+
+  with_tool(() => {
+    write_file("six", text)
+    report = run_command("six --panels 12").stdout
+    expect report.contains("Tried 720 lineups. That's every order")
+    expect report.contains(
+      "Recommended: {lineups.names(shop, tried[best])}, at {format.output(12, times[best])} panels"
+    )
+  })
+}

@@ -8,8 +8,8 @@ import ./yard { Positive }
 // One painter had a panel from one boundary to another, between these two times.
 pub data Stint { from: Int, to: Int, took_at: Int, gave_at: Int }
 
-// `stints` is empty unless they were asked for.
-pub data Timesheet { left_at: Int = 0, stints: List<Stint> = [] }
+// It's signed with the seat that it's from. `stints` is empty unless they were asked for.
+pub data Timesheet { seat: Int, left_at: Int = 0, stints: List<Stint> = [] }
 
 // A painter's seat, and the only painters that they can reach from it. The first has nobody behind,
 // and the last nobody ahead.
@@ -32,12 +32,13 @@ pub type Shift {
   keeps_stints: Bool,
   last_trail: Trail? = Trail {},  // It's here until the painter walks back for the next panel.
   panel: Panel? = none,
-  pub readonly timesheet: Timesheet = Timesheet {},
+  pub readonly timesheet: Timesheet,
 }
+  claim @timesheet.seat == @place.seat
   claim every method { @place == old @place }
 
 pub fn Shift.new(place: Place, panels: Positive, keeps_stints: Bool) -> Shift {
-  Shift { place, panels_left: panels, keeps_stints }
+  Shift { place, panels_left: panels, keeps_stints, timesheet: Timesheet { seat: place.seat } }
 }
 
 pub fn Shift.is_over(self) -> Bool { @panels_left == 0 }
