@@ -22,18 +22,30 @@ pub fn new_links(count: Size) -> List<Link> { List.filled_by(count, _ => Link {}
 
 pub Link is Links {
   fn put_trail(edit self, _link: Int, take trail: Trail) {
+    claim @trail == trail and @panel is none
+
     @expect_empty()
     @trail = trail
   }
 
-  fn take_trail(edit self, _link: Int) -> Trail? { @trail.take() }
+  fn take_trail(edit self, _link: Int) -> Trail? {
+    claim result == old @trail and @trail is none and @panel == old @panel
+
+    @trail.take()
+  }
 
   fn put_panel(edit self, _link: Int, take panel: Panel) {
+    claim @panel == old panel and @trail is none
+
     @expect_empty()
     @panel = panel
   }
 
-  fn take_panel(edit self, _link: Int) -> Panel? { @panel.take() }
+  fn take_panel(edit self, _link: Int) -> Panel? {
+    claim result == old @panel and @panel is none and @trail == old @trail
+
+    @panel.take()
+  }
 }
 
 fn Link.expect_empty(self) {

@@ -1,6 +1,6 @@
 // One painter's whole day in one lineup. Every panel passes through every painter's hands, in
 // order, though it may be taken from them before they've done anything to it.
-import ./handshake { Neighbor, Outbox }
+import ./handshake { Links, Neighbor, Outbox }
 import ./route { Route }
 import ./stint { Panel, Trail }
 import ./yard { Positive }
@@ -26,12 +26,18 @@ pub fn Place.new(lineup: [Int], position: Int, first_seat: Int) -> Place {
   }
 }
 
+// What a painter does next. They go through these in order for each panel.
+pub type Task =
+  | walk_back(Trail)  // from the end of this trail
+  | take_over         // when the painter behind has answered
+  | paint(Panel)      // when the painter ahead has said where they went
+  | hand_over(Panel, Trail)
+
 pub type Shift {
   pub readonly place: Place,
-  panels_left: Int,
-  keeps_stints: Bool,
-  last_trail: Trail? = Trail {},  // It's here until the painter walks back for the next panel.
-  panel: Panel? = none,
+  pub readonly panels_left: Int,
+  pub readonly keeps_stints: Bool,
+  pub readonly task: Task = :walk_back(Trail {}),
   pub readonly timesheet: Timesheet,
 }
   claim @timesheet.seat == @place.seat
@@ -45,37 +51,59 @@ pub fn Shift.is_over(self) -> Bool { @panels_left == 0 }
 
 // Works until the shift is over, or the painter has to wait for a neighbor's message.
 pub fn Shift.advance(edit self, route: Route, edit outbox: Outbox) {
-  while not @is_over() {
-    if take @last_trail.take() is some(trail) { @walk_back(trail, route, edit outbox) }
-    if @panel is none and @place.behind is some(behind) { @panel = behind.receive_panel() }
-    if @panel is none { return }
+  claim never uses Links except [Shift.do_task]
 
-    var trail_ahead: Trail? = none
-    if @place.ahead is some(ahead) { trail_ahead = ahead.receive_trail() else return }
-    @work(route, trail_ahead, edit outbox)
-  }
+  while @do_task(route, edit outbox) {}
 }
 
-fn Shift.walk_back(edit self, take trail: Trail, route: Route, edit outbox: Outbox) {
-  match @place.behind {
-    some(behind) => outbox.send_trail(behind, trail)
-    none => @panel = Panel.fetch(route, trail)
+// Returns false if the shift is over, or the task has to wait for a message.
+pub fn Shift.do_task(edit self, route: Route, edit outbox: Outbox) -> Bool {
+  // A task uses a link once at most, so however the threads overlap, they might as well have done
+  // their tasks one at a time.
+  claim Links.put_trail.calls.size
+      + Links.take_trail.calls.size
+      + Links.put_panel.calls.size
+      + Links.take_panel.calls.size
+    <= 1
+
+  if @is_over() { return false }
+  match take replace(edit @task, :take_over) {
+    :walk_back(trail) => match @place.behind {
+      some(behind) => outbox.send_trail(behind, trail)
+      none => @task = :paint(Panel.fetch(route, trail))
+    }
+    :take_over => {
+      behind = @place.behind else panic("the first painter fetches their own panels")
+      panel = behind.receive_panel() else return false
+      @task = :paint(panel)
+    }
+    :paint(panel) => {
+      trail_ahead = if @place.ahead is some(ahead) { ahead.receive_trail() } else { none }
+      if @place.ahead is not none and trail_ahead is none {
+        @task = :paint(panel)
+        return false
+      }
+
+      @paint(panel, route, trail_ahead)
+    }
+    :hand_over(panel, trail) => {
+      if @place.ahead is some(ahead) { outbox.send_panel(ahead, panel) }
+      @task = :walk_back(trail)
+      @panels_left -= 1
+    }
   }
+
+  true
 }
 
-// Paints the panel in hand, and then hands it over or delivers it.
-fn Shift.work(edit self, route: Route, trail_ahead: Trail?, edit outbox: Outbox) {
-  var panel = @panel.take() else panic("a painter only works with a panel in hand")
+fn Shift.paint(edit self, take panel: Panel, route: Route, trail_ahead: Trail?) {
   took_at = panel.ready_at
   trail = panel.paint(route, trail_ahead)
-  if @place.ahead is some(ahead) { outbox.send_panel(ahead, panel) }
-
   if @keeps_stints {
     stint = Stint { from: trail.from, to: trail.to(), took_at, gave_at: trail.turned_at }
     @timesheet.stints.push(stint)
   }
 
   @timesheet.left_at = trail.turned_at
-  @last_trail = trail
-  @panels_left -= 1
+  @task = :hand_over(panel, trail)
 }
