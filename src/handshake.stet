@@ -63,6 +63,8 @@ pub fn Neighbor.receive_panel(self) -> Panel? { Links.take_panel(@link) }
 // who has mail, and `poll_until` wakes each of them once.
 pub type Outbox { has_mail: List<Bool> }
 
+pub fn Outbox.new(crew_size: Size) -> Outbox { Outbox { has_mail: List.filled(crew_size, false) } }
+
 pub fn Outbox.send_trail(edit self, to: Neighbor, take trail: Trail) {
   Links.put_trail(to.link, trail)
   @has_mail[to.painter] = true
@@ -82,7 +84,7 @@ fn Outbox.wake_recipients(edit self) {
 // Calls `poll` now, and again whenever this painter gets mail, until it returns true. Each call has
 // to do all that it can, since the thread then sleeps.
 pub fn poll_until(painter: Int, crew_size: Size, poll: nonblocking fn(edit Outbox) -> Bool) {
-  var outbox = Outbox { has_mail: List.filled(crew_size, false) }
+  var outbox = Outbox.new(crew_size)
   has_finished = doorbells.derive(painter).wait_until(forever, () => {
     is_done = poll(edit outbox)
     outbox.wake_recipients()

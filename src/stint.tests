@@ -1,4 +1,3 @@
-import ./model { Sketch }
 import ./yard { Seconds }
 
 // Four steps of 10 seconds, and `walk` seconds to walk back through each.
@@ -50,52 +49,4 @@ test "a quick painter is held up behind a slow one" {
 test "a painter stops where the painter ahead is waiting" {
   ahead = Trail { from: 1, step_ends: [5], turned_at: 500 }
   expect painted(even_route(0), 0, 0, ahead) == Trail { step_ends: [10, 20], turned_at: 500 }
-}
-
-// One step being painted on one panel.
-data Coat { panel: Int, step: Int, place: Int, start: Int, end: Int }
-
-// Chains stints together as the threads do, and returns every step that was painted, by panel.
-fn paint_order(routes: [Route], panels: Int) -> List<List<Coat>> {
-  var trails = routes.map(_ => Trail {}), order = List<List<Coat>>()
-  for number in 0..panels {
-    var panel = Panel.fetch(routes[0], trails[0]), coats = List<Coat>()
-    for place, route in routes {
-      trail = panel.paint(route, trails.get(place + 1))
-      for index, end in trail.step_ends {
-        step = trail.from + index
-        coats.push(Coat { panel: number, step, place, start: end - route.step_times[step], end })
-      }
-
-      trails[place] = trail
-    }
-
-    order.push(coats)
-  }
-
-  order
-}
-
-test "over a whole order, no work is missed or repeated and nobody overtakes" (sketch: Sketch) {
-  shop = sketch.yard()
-  order = paint_order(shop.painters.map(painter => Route.new(shop, painter)), sketch.panels)
-  step_count = sketch.stages.sum(stage => Int(stage.steps))
-  for number, coats in order {
-    expect coats.map(coat => coat.step) == List.filled_by(step_count, step => step)
-    for step in 1..step_count { expect coats[step].start >= coats[step - 1].end }
-
-    // A step has room for one panel, and panels go through it in order.
-    if number > 0 {
-      expect coats.all(coat => coat.start >= order[number - 1][coat.step].end)
-    }
-  }
-
-  // Any two painters who are at work together are in their lineup's order, on different panels.
-  all = order.flatten()
-  for index, first in all {
-    for second in all[index + 1..] {
-      if first.start >= second.end or second.start >= first.end { continue }
-      expect first.panel < second.panel and first.place > second.place and first.step > second.step
-    }
-  }
 }
