@@ -42,29 +42,77 @@ fn Trail.start_behind(self, route: Route, step: Size, ready_at: Int) -> Int? {
   if start < @arrival_at(route, step + 1) { start } else { none }
 }
 
-spec fn end_of(trail: Trail, step: Int) -> Int { trail.step_ends[step - trail.from] }
+pub spec fn end_of(trail: Trail, step: Int) -> Int { trail.step_ends[step - trail.from] }
 
-spec fn start_of(trail: Trail, route: Route, step: Int) -> Int {
+pub spec fn start_of(trail: Trail, route: Route, step: Int) -> Int {
   end_of(trail, step) - route.step_times[step]
 }
 
 // When a painter who took a panel at `took_at` had brought it as far as a boundary.
-spec fn reached_at(trail: Trail, took_at: Int, boundary: Int) -> Int {
+pub spec fn reached_at(trail: Trail, took_at: Int, boundary: Int) -> Int {
   if boundary == trail.from { took_at } else { end_of(trail, boundary - 1) }
 }
 
 // When a painter who turned back at the end of this trail could first be at a boundary.
-spec fn back_at(trail: Trail, route: Route, boundary: Int) -> Int {
+pub spec fn back_at(trail: Trail, route: Route, boundary: Int) -> Int {
   trail.turned_at + route.walk_times[trail.to()] - route.walk_times[boundary]
 }
 
 // When a step could start behind this trail, for a painter who reaches it at `reached`.
-spec fn clear_at(ahead: Trail?, step: Int, reached: Int) -> Int {
+pub spec fn clear_at(ahead: Trail?, step: Int, reached: Int) -> Int {
   if ahead is some(trail) and step >= trail.from {
     max(reached, end_of(trail, step))
   } else {
     reached
   }
+}
+
+// Each step gets its whole time, after the step before it, and the panel is only let go of then.
+pub spec fn takes_its_time(own: Trail, route: Route, took_at: Int) -> Bool {
+  own.turned_at >= reached_at(own, took_at, own.to()) and every step in own.from..own.to() {
+    start_of(own, route, step) >= reached_at(own, took_at, step)
+  }
+}
+
+// The painter never gets past the one ahead, or enters a step before that one has finished it.
+pub spec fn stays_behind(own: Trail, route: Route, ahead: Trail) -> Bool {
+  own.from <= ahead.from
+    and own.to() <= ahead.to()
+    and every step in ahead.from..own.to() { start_of(own, route, step) >= end_of(ahead, step) }
+}
+
+// Nor do the two pass each other as the one ahead walks back.
+pub spec fn meets(own: Trail, route: Route, ahead: Trail) -> Bool {
+  own.turned_at >= back_at(ahead, route, own.to()) and every step in own.from..own.to() {
+    start_of(own, route, step) < back_at(ahead, route, step + 1)
+  }
+}
+
+// Each step starts as soon as it can, the painter stops only where the one ahead bars the way, and
+// the panel changes hands as soon as both of them are there.
+pub spec fn never_idles(own: Trail, route: Route, took_at: Int, ahead: Trail?) -> Bool {
+  stopped_at = reached_at(own, took_at, own.to())
+  starts_promptly = every step in own.from..own.to() {
+    start_of(own, route, step) == clear_at(ahead, step, reached_at(own, took_at, step))
+  }
+
+  trail = ahead else return starts_promptly and own.turned_at == stopped_at
+  starts_promptly
+    and (own.to() == trail.to()
+      or clear_at(ahead, own.to(), stopped_at) >= back_at(trail, route, own.to() + 1))
+    and (own.turned_at == stopped_at or own.turned_at == back_at(trail, route, own.to()))
+}
+
+// All the rules of a stint, for a painter who took the panel at `took_at`.
+pub spec fn is_stint(own: Trail, route: Route, took_at: Int, ahead: Trail?) -> Bool {
+  keeps_place = match ahead {
+    some(trail) => trail.to() <= route.step_times.size
+      and stays_behind(own, route, trail)
+      and meets(own, route, trail)
+    none => own.to() == route.step_times.size
+  }
+
+  keeps_place and takes_its_time(own, route, took_at) and never_idles(own, route, took_at, ahead)
 }
 
 // Paints until the painter ahead takes the panel over. `ahead` is their trail on the panel before
@@ -78,42 +126,7 @@ pub fn Panel.paint(edit self, route: Route, ahead: Trail?) -> Trail {
   // The stint carries on from just where the panel was, and the panel leaves just where it ends.
   claim result.from == old @steps_done and @steps_done == result.to()
   claim @ready_at == result.turned_at
-  claim if ahead is none { @steps_done == route.step_times.size }
-
-  // Each step gets its whole time, after the step before it, and the panel is only let go of then.
-  claim every step in result.from..@steps_done {
-    start_of(result, route, step) >= reached_at(result, old @ready_at, step)
-  }
-
-  claim @ready_at >= reached_at(result, old @ready_at, @steps_done)
-
-  // The painter never gets past the one ahead, or enters a step before that one has finished it.
-  claim if ahead is some(trail) {
-    @steps_done <= trail.to() and every step in trail.from..@steps_done {
-      start_of(result, route, step) >= end_of(trail, step)
-    }
-  }
-
-  // Nor do the two pass each other as the one ahead walks back.
-  claim if ahead is some(trail) {
-    @ready_at >= back_at(trail, route, @steps_done) and every step in result.from..@steps_done {
-      start_of(result, route, step) < back_at(trail, route, step + 1)
-    }
-  }
-
-  // The painter never idles. Each step starts as soon as it can, they stop only where the one ahead
-  // bars the way, and the panel changes hands as soon as both of them are there.
-  claim every step in result.from..@steps_done {
-    start_of(result, route, step) == clear_at(ahead, step, reached_at(result, old @ready_at, step))
-  }
-
-  claim if ahead is some(trail) and @steps_done < trail.to() {
-    clear_at(ahead, @steps_done, reached_at(result, old @ready_at, @steps_done))
-      >= back_at(trail, route, @steps_done + 1)
-  }
-
-  claim @ready_at == reached_at(result, old @ready_at, @steps_done)
-    or ahead is some(trail) and @ready_at == back_at(trail, route, @steps_done)
+  claim is_stint(result, route, old @ready_at, ahead)
 
   var own = Trail { from: @steps_done }, now = @ready_at
   for step in own.from..route.step_times.size {
