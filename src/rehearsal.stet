@@ -4,13 +4,11 @@
 // made here, of the same Shifts that the threads run. Only the links are stand-ins.
 import ./brigade { Lineup }
 import ./handshake { Links, Outbox }
-import ./route { Route }
+import ./order { Turn, is_found, is_turn, joins_up, trail_before }
+import ./route { Route, is_route_of }
 import ./shift { Place, Shift }
 import ./stint { Panel, Trail }
 import ./yard { Positive, Yard }
-
-// One painter's turn with one panel.
-pub data Turn { took_at: Int, trail: Trail }
 
 // It does what a Link claims to do, but has no lock.
 type Slot { trail: Trail? = none, panel: Panel? = none }
@@ -26,6 +24,86 @@ Slots is Links {
   fn take_panel(edit self, link: Int) -> Panel? { @slots[link - @first_link].panel.take() }
 }
 
+spec fn panels_taken(shift: Shift, turns: [Turn]) -> Int {
+  if shift.task is :paint(_) { turns.size + 1 } else { turns.size }
+}
+
+spec fn panels_given(shift: Shift, turns: [Turn]) -> Int {
+  if shift.task is :hand_over(_, _) { turns.size - 1 } else { turns.size }
+}
+
+spec fn trails_sent(shift: Shift, turns: [Turn]) -> Int {
+  if shift.task is :take_over | :paint(_) { turns.size + 1 } else { turns.size }
+}
+
+spec fn is_left_by(panel: Panel, trail: Trail) -> Bool {
+  panel.steps_done == trail.to() and panel.ready_at == trail.turned_at
+}
+
+// What a painter has in hand is what the log says that they should.
+spec fn follows_log(
+  shift: Shift,
+  log: [List<Turn>],
+  routes: [Route],
+  position: Int,
+  panels: Int,
+) -> Bool {
+  require 0 <= position < log.size, routes.size == log.size
+
+  turns = log[position]
+  shift.panels_left == panels - panels_given(shift, turns) and match shift.task {
+    :walk_back(trail) => shift.panels_left >= 0 and trail == trail_before(turns, turns.size)
+    :take_over => shift.panels_left >= 1 and position >= 1
+    :paint(panel) => shift.panels_left >= 1
+      and is_found(log, routes, position, turns.size, panel.steps_done, panel.ready_at)
+    :hand_over(panel, trail) => shift.panels_left >= 1
+      and turns.size >= 1
+      and trail == trail_before(turns, turns.size)
+      and is_left_by(panel, trail)
+  }
+}
+
+// A link holds the message that has been sent and not yet taken, so none is lost or comes twice.
+spec fn is_between(
+  slot: Slot,
+  behind: Shift,
+  ahead: Shift,
+  turns_behind: [Turn],
+  turns_ahead: [Turn],
+) -> Bool {
+  has_trail = match slot.trail {
+    some(trail) => trails_sent(ahead, turns_ahead) == turns_behind.size + 1
+      and trail == trail_before(turns_ahead, turns_behind.size)
+    none => trails_sent(ahead, turns_ahead) == turns_behind.size
+  }
+
+  given = panels_given(behind, turns_behind)
+  has_trail and match slot.panel {
+    some(panel) => given == panels_taken(ahead, turns_ahead) + 1
+      and is_left_by(panel, trail_before(turns_behind, given))
+    none => given == panels_taken(ahead, turns_ahead)
+  }
+}
+
+spec fn is_wired(place: Place, position: Int, size: Int, first_link: Int) -> Bool {
+  place.behind?.link == (if position > 0 { some(first_link + position - 1) } else { none })
+    and place.ahead?.link == (if position < size - 1 { some(first_link + position) } else { none })
+}
+
+// What a painter hands in is what they did.
+spec fn is_honest(shift: Shift, turns: [Turn]) -> Bool {
+  stints = shift.timesheet.stints
+  shift.timesheet.left_at == trail_before(turns, turns.size).turned_at
+    and stints.size == (if shift.keeps_stints { turns.size } else { 0 })
+    and every panel, stint in stints {
+      Turn { took_at, trail } = turns[panel]
+      stint.from == trail.from
+        and stint.to == trail.to()
+        and stint.took_at == took_at
+        and stint.gave_at == trail.turned_at
+    }
+}
+
 // The lists go by position in the lineup, and the log then goes by panel.
 pub type Rehearsal {
   pub readonly lineup: Lineup,
@@ -36,6 +114,19 @@ pub type Rehearsal {
   links: Slots,
   outbox: Outbox,
 }
+  claim @routes.size == @shifts.size == @log.size == @links.slots.size + 1
+  // In whatever order the tasks are done, the stints join up, and the timesheets say what they
+  // were.
+  claim joins_up(@log, @routes)
+  claim every position, shift in @shifts { is_honest(shift, @log[position]) }
+  // These say why.
+  claim every position, shift in @shifts {
+    is_wired(shift.place, position, @shifts.size, @links.first_link)
+  }
+  claim every position, shift in @shifts { follows_log(shift, @log, @routes, position, @panels) }
+  claim every link, slot in @links.slots {
+    is_between(slot, @shifts[link], @shifts[link + 1], @log[link], @log[link + 1])
+  }
 
 pub fn Rehearsal.new(
   yard: Yard,
@@ -44,6 +135,11 @@ pub fn Rehearsal.new(
   keeps_stints: Bool,
   first_seat: Int,
 ) -> Rehearsal {
+  claim result.panels == panels and result.routes.size == lineup.size
+  claim every position, route in result.routes {
+    is_route_of(route, yard, yard.painters[lineup[position]])
+  }
+
   Rehearsal {
     lineup,
     panels,
@@ -61,6 +157,8 @@ pub fn Rehearsal.new(
 // Has one painter do their next task. Returns false if they can't.
 pub fn Rehearsal.call_on(edit self, position: Size) -> Bool {
   require position < @shifts.size
+
+  claim @routes == old @routes and @panels == old @panels
 
   edit shift = @shifts[position]
   took_at = if shift.task is :paint(panel) { panel.ready_at } else { 0 }

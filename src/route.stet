@@ -35,22 +35,27 @@ pub spec fn steps_of(stages: [Stage]) -> [Step] {
 }
 
 // Each step takes the time of all its units, at the painter's pace for its stage.
-pub spec fn has_paces(step_times: [Positive], steps: [Step], paces: [Positive]) -> Bool {
+spec fn has_paces(step_times: [Positive], steps: [Step], paces: [Positive]) -> Bool {
   step_times.size == steps.size and every index, step in steps {
     paces.get(step.stage) is some(pace) and step_times[index] == (step.to - step.from) * pace
   }
 }
 
 // Walking back from the end of a step takes `walk` for each unit up to there.
-pub spec fn has_walks(walk_times: [Seconds], steps: [Step], walk: Int) -> Bool {
+spec fn has_walks(walk_times: [Seconds], steps: [Step], walk: Int) -> Bool {
   walk_times.size == steps.size + 1
     and walk_times[0] == 0
     and every index, step in steps { walk_times[index + 1] == step.to * walk }
 }
 
+pub spec fn is_route_of(route: Route, yard: Yard, painter: Painter) -> Bool {
+  steps = steps_of(yard.stages)
+  has_paces(route.step_times, steps, painter.paces)
+    and has_walks(route.walk_times, steps, yard.walk)
+}
+
 pub fn Route.new(yard: Yard, painter: Painter) -> Route {
-  claim has_paces(result.step_times, steps_of(yard.stages), painter.paces)
-  claim has_walks(result.walk_times, steps_of(yard.stages), yard.walk)
+  claim is_route_of(result, yard, painter)
 
   var step_times = List<Positive>(), walk_times: List<Seconds> = [0], units = 0
 
