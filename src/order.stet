@@ -2,7 +2,7 @@
 // with every panel so far, by position in the lineup and then by panel.
 part proofs/order
 
-import ./route { Route }
+import ./route { Route, share_a_line }
 import ./stint { Trail, back_at, end_of, is_stint, reached_at, start_of, takes_its_time }
 
 // One painter's turn with one panel.
@@ -126,4 +126,86 @@ pub proof fn no_step_is_interrupted(
   if position < giver { panel_moves_on(log, routes, panel, position, giver) }
   time_moves_on(log[position][panel], routes[position])
   time_moves_on(log[giver][panel], routes[giver])
+}
+
+// Rule 2: a step only starts on a panel once it has ended on the panel before.
+pub proof fn no_panel_overtakes(
+  log: [List<Turn>],
+  routes: [Route],
+  position: Int,
+  panel: Int,
+  step: Int,
+) {
+  require joins_up(log, routes), share_a_line(routes), panel >= 1, did(log, position, panel, step)
+
+  claim any other in 0..log.size {
+    did(log, other, panel - 1, step)
+      and end_of(log[other][panel - 1].trail, step)
+        <= start_of(log[position][panel].trail, routes[position], step)
+  }
+
+  prove is_turn(log, routes, position, panel) and is_turn(log, routes, position, panel - 1)
+
+  if step < log[position][panel - 1].trail.to() {
+    was_done_by_then(log, routes, position, panel - 1, step)
+    takes_after_giving(log, routes, position, panel)
+    time_moves_on(log[position][panel], routes[position])
+  } else {
+    prove is_turn(log, routes, position + 1, panel - 1)
+    prove did(log, position + 1, panel - 1, step)
+  }
+}
+
+// Whether a painter is beyond a boundary at some time between taking this panel and taking the
+// next. They go past it when they start its step, and are past it until they've walked back to it.
+// After their last panel they stay where they are.
+spec fn is_past(turns: [Turn], route: Route, panel: Int, boundary: Int, time: Int) -> Bool {
+  Turn { took_at, trail } = turns.get(panel) else return false
+  has_gone = took_at <= time
+    and 0 <= boundary < trail.to() <= route.step_times.size
+    and (boundary < trail.from or start_of(trail, route, boundary) <= time)
+
+  next = turns.get(panel + 1) else return has_gone
+  has_gone
+    and time < next.took_at
+    and (boundary < next.trail.from or time < back_at(trail, route, boundary))
+}
+
+// Rule 2: whenever a painter is past a boundary, so is the painter ahead, whether each of them is
+// painting, waiting or walking. This needs a finished order, to know where every walk ends.
+pub proof fn no_painter_overtakes(
+  log: [List<Turn>],
+  routes: [Route],
+  position: Int,
+  panel: Int,
+  boundary: Int,
+  time: Int,
+) {
+  require joins_up(log, routes),
+    share_a_line(routes),
+    every turns in log { turns.size == log[0].size }
+  require 0 <= position < log.size - 1,
+    is_past(log[position], routes[position], panel, boundary, time)
+
+  claim is_past(log[position + 1], routes[position + 1], panel - 1, boundary, time)
+    or is_past(log[position + 1], routes[position + 1], panel, boundary, time)
+
+  prove is_turn(log, routes, position, panel) and is_turn(log, routes, position + 1, panel)
+  prove routes[position].walk_times == routes[position + 1].walk_times
+
+  if time < log[position][panel].trail.turned_at {
+    prove panel >= 1
+    prove is_turn(log, routes, position + 1, panel - 1)
+    takes_after_giving(log, routes, position, panel)
+    prove is_past(log[position + 1], routes[position + 1], panel - 1, boundary, time)
+  } else {
+    time_moves_on(log[position + 1][panel], routes[position + 1])
+    if panel + 1 < log[position].size {
+      prove is_turn(log, routes, position, panel + 1)
+        and is_turn(log, routes, position + 1, panel + 1)
+      time_moves_on(log[position][panel + 1], routes[position])
+    }
+
+    prove is_past(log[position + 1], routes[position + 1], panel, boundary, time)
+  }
 }

@@ -5,7 +5,7 @@
 import ./brigade { Lineup }
 import ./handshake { Links, Outbox }
 import ./order { Turn, is_found, is_turn, joins_up, trail_before }
-import ./route { Route, is_route_of }
+import ./route { Route, is_route_of, one_yard_is_one_line, share_a_line }
 import ./shift { Place, Shift }
 import ./stint { Panel, Trail }
 import ./yard { Positive, Yard }
@@ -117,7 +117,7 @@ pub type Rehearsal {
   claim @routes.size == @shifts.size == @log.size == @links.slots.size + 1
   // In whatever order the tasks are done, the stints join up, and the timesheets say what they
   // were.
-  claim joins_up(@log, @routes)
+  claim joins_up(@log, @routes) and share_a_line(@routes)
   claim every position, shift in @shifts { is_honest(shift, @log[position]) }
   // These say why.
   claim every position, shift in @shifts {
@@ -140,10 +140,12 @@ pub fn Rehearsal.new(
     is_route_of(route, yard, yard.painters[lineup[position]])
   }
 
+  routes = lineup.map(painter => Route.new(yard, yard.painters[painter]))
+  proof one_yard_is_one_line(yard, lineup, routes)
   Rehearsal {
     lineup,
     panels,
-    routes: lineup.map(painter => Route.new(yard, yard.painters[painter])),
+    routes,
     shifts: List.filled_by(
       lineup.size,
       position => Shift.new(Place.new(lineup, position, first_seat), panels, keeps_stints),

@@ -85,3 +85,45 @@ pub fn Route.new(yard: Yard, painter: Painter) -> Route {
 
   Route { step_times, walk_times }
 }
+
+// Everybody walks the same line, and it takes no less time to walk back from further along it.
+pub spec fn share_a_line(routes: [Route]) -> Bool {
+  every route in routes {
+    route.walk_times == routes[0].walk_times and every further, time in route.walk_times {
+      every nearer in 0..further { route.walk_times[nearer] <= time }
+    }
+  }
+}
+
+pub proof fn one_yard_is_one_line(yard: Yard, lineup: [Int], routes: [Route]) {
+  require routes.size == lineup.size
+  require every position, route in routes {
+    yard.painters.get(lineup[position]) is some(painter) and is_route_of(route, yard, painter)
+  }
+
+  claim share_a_line(routes)
+
+  spec steps = steps_of(yard.stages)
+  prove every later, step in steps {
+    0 <= step.to and every earlier in 0..later { steps[earlier].to <= step.to }
+  } by {
+    steps_go_forward(yard.stages, later)
+  }
+
+  prove every route in routes {
+    every boundary in 1..route.walk_times.size {
+      route.walk_times[boundary] == steps[boundary - 1].to * yard.walk
+    }
+  }
+}
+
+proof fn steps_go_forward(stages: [Stage], later: Int) {
+  spec steps = steps_of(stages)
+
+  require 0 <= later < steps.size
+  decreases later
+
+  claim 0 <= steps[later].to and every earlier in 0..later { steps[earlier].to <= steps[later].to }
+
+  if later > 0 { steps_go_forward(stages, later - 1) }
+}

@@ -81,3 +81,14 @@ proof fn was_done_by_then(
     was_done_by_then(log, routes, position - 1, panel, step)
   }
 }
+
+// A painter has let go of one panel before they take the next.
+proof fn takes_after_giving(log: [List<Turn>], routes: [Route], position: Int, panel: Int) {
+  require joins_up(log, routes), share_a_line(routes), panel >= 1, has_turn(log, position, panel)
+
+  claim log[position][panel - 1].trail.turned_at <= log[position][panel].took_at
+
+  prove is_turn(log, routes, position, panel)
+
+  if position > 0 { prove is_turn(log, routes, position - 1, panel) }
+}
