@@ -209,3 +209,37 @@ pub proof fn no_painter_overtakes(
     prove is_past(log[position + 1], routes[position + 1], panel, boundary, time)
   }
 }
+
+// Rule 5: there's only one way for an order to go. Two logs for the same routes agree on every turn
+// that both of them have.
+pub proof fn logs_agree(
+  log: [List<Turn>],
+  other: [List<Turn>],
+  routes: [Route],
+  position: Int,
+  panel: Int,
+) {
+  require joins_up(log, routes), joins_up(other, routes)
+  require has_turn(log, position, panel), has_turn(other, position, panel)
+  decreases 2 * panel + position
+
+  claim log[position][panel] == other[position][panel]
+
+  prove is_turn(log, routes, position, panel) and is_turn(other, routes, position, panel)
+
+  if position > 0 { logs_agree(log, other, routes, position - 1, panel) }
+  if position == 0 and panel > 0 { logs_agree(log, other, routes, position, panel - 1) }
+  spec turn = log[position][panel]
+  if position == log.size - 1 {
+    stints_agree(turn.trail, other[position][panel].trail, routes[position], turn.took_at, none)
+  } else {
+    if panel > 0 { logs_agree(log, other, routes, position + 1, panel - 1) }
+    stints_agree(
+      turn.trail,
+      other[position][panel].trail,
+      routes[position],
+      turn.took_at,
+      trail_before(log[position + 1], panel),
+    )
+  }
+}

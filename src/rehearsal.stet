@@ -156,15 +156,81 @@ pub fn Rehearsal.new(
   }
 }
 
+// Whether a painter has a task to do, and any message that it needs.
+spec fn Rehearsal.can_move(self, position: Int) -> Bool {
+  shift = @shifts.get(position) else return false
+  shift.panels_left > 0 and match shift.task {
+    :take_over => @links.slots.get(position - 1) is some(slot) and slot.panel is not none
+    :paint(_) => if @links.slots.get(position) is some(slot) {
+      slot.trail is not none
+    } else {
+      true
+    }
+    :walk_back(_) | :hand_over(_, _) => true
+  }
+}
+
+spec fn tasks_left(shift: Shift) -> Int {
+  4 * shift.panels_left - match shift.task {
+    :walk_back(_) => 0
+    :take_over => 1
+    :paint(_) => 2
+    :hand_over(_, _) => 3
+  }
+}
+
 // Has one painter do their next task. Returns false if they can't.
 pub fn Rehearsal.call_on(edit self, position: Size) -> Bool {
   require position < @shifts.size
 
   claim @routes == old @routes and @panels == old @panels
 
+  // A painter who can move does, and nobody can move forever.
+  claim result == (old self).can_move(position)
+  claim if result {
+    0 <= tasks_left(@shifts[position]) < tasks_left((old @shifts)[position])
+  }
+
+  claim every other, shift in @shifts {
+    other == position and result or tasks_left(shift) == tasks_left((old @shifts)[other])
+  }
+
   edit shift = @shifts[position]
   took_at = if shift.task is :paint(panel) { panel.ready_at } else { 0 }
   has_moved = with Links = edit @links { shift.do_task(@routes[position], edit @outbox) }
   if shift.task is :hand_over(_, trail) { @log[position].push(Turn { took_at, trail }) }
   has_moved
+}
+
+spec fn Rehearsal.is_still(self) -> Bool {
+  every position in 0..@shifts.size { not @can_move(position) }
+}
+
+// Rule 5: the line never jams. If nobody can move, everybody has had every panel and gone home.
+pub proof fn never_jams(rehearsal: Rehearsal, position: Int) {
+  require rehearsal.is_still(), 0 <= position < rehearsal.shifts.size
+  decreases position
+
+  claim rehearsal.shifts[position].panels_left == 0
+    and rehearsal.log[position].size == rehearsal.panels
+
+  prove not rehearsal.can_move(position)
+
+  nobody_holds_a_panel(rehearsal, position)
+  if position > 0 { never_jams(rehearsal, position - 1) }
+}
+
+// Whoever is stuck with a panel is waiting for somebody else who is, and the last painter never is.
+proof fn nobody_holds_a_panel(rehearsal: Rehearsal, position: Int) {
+  require rehearsal.is_still(), 0 <= position < rehearsal.shifts.size
+  decreases rehearsal.shifts.size - position
+
+  claim rehearsal.shifts[position].task is not :paint(_)
+
+  prove not rehearsal.can_move(position)
+
+  if position < rehearsal.shifts.size - 1 {
+    prove not rehearsal.can_move(position + 1)
+    nobody_holds_a_panel(rehearsal, position + 1)
+  }
 }

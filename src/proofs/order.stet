@@ -92,3 +92,47 @@ proof fn takes_after_giving(log: [List<Turn>], routes: [Route], position: Int, p
 
   if position > 0 { prove is_turn(log, routes, position - 1, panel) }
 }
+
+// The rules of a stint leave a painter no choice.
+proof fn stints_agree(own: Trail, other: Trail, route: Route, took_at: Int, ahead: Trail?) {
+  require is_stint(own, route, took_at, ahead),
+    is_stint(other, route, took_at, ahead),
+    own.from == other.from
+
+  claim own == other
+
+  prove every boundary in own.from..=min(own.to(), other.to()) {
+    reached_at(own, took_at, boundary) == reached_at(other, took_at, boundary)
+  } by {
+    reach_together(own, other, route, took_at, ahead, boundary)
+  }
+
+  prove own.to() == other.to()
+  prove every index, end in own.step_ends {
+    end == reached_at(own, took_at, own.from + index + 1)
+      and other.step_ends[index] == reached_at(other, took_at, own.from + index + 1)
+  }
+
+  prove own.step_ends == other.step_ends
+}
+
+proof fn reach_together(
+  own: Trail,
+  other: Trail,
+  route: Route,
+  took_at: Int,
+  ahead: Trail?,
+  boundary: Int,
+) {
+  require is_stint(own, route, took_at, ahead),
+    is_stint(other, route, took_at, ahead),
+    own.from == other.from
+  require own.from <= boundary <= min(own.to(), other.to())
+  decreases boundary
+
+  claim reached_at(own, took_at, boundary) == reached_at(other, took_at, boundary)
+
+  if boundary > own.from {
+    reach_together(own, other, route, took_at, ahead, boundary - 1)
+  }
+}
