@@ -4,10 +4,12 @@
 // neighbor behind, and on the trail that the neighbor ahead left on the panel before. So each
 // thread keeps its own simulated time, and the results don't depend on how threads are scheduled.
 // Nor can the line jam, since every wait is for an earlier place or an earlier panel.
+part seating
+
 import cores
 import ./handshake { Links, Neighbor, Outbox }
-import ./route { Route }
-import ./shift { Place, Shift, Stint, Timesheet }
+import ./route { Route, is_route_of }
+import ./shift { Place, Shift, is_wired, Stint, Timesheet }
 import ./yard { Positive, Yard }
 
 // A painter's thread works in many lineups at once. While it waits for a neighbor in one it gets on
@@ -152,42 +154,6 @@ fn collect(trays: [Tray], seat: Int) -> Timesheet {
   timesheet
 }
 
-spec data Seating { lineups: [Lineup], crew_size: Int }
-
-// Who has a seat, if anybody does.
-spec fn painter_at(seating: Seating, seat: Int) -> Int? {
-  if seat < 0 or seating.crew_size < 1 { return none }
-  lineup = try seating.lineups.get(seat / seating.crew_size)
-  lineup.get(seat % seating.crew_size)
-}
-
-// A link is only in use if it's between two seats of one lineup, and both are taken.
-spec fn is_in_use(seating: Seating, link: Int) -> Bool {
-  painter_at(seating, link) is not none
-    and painter_at(seating, link + 1) is not none
-    and link / seating.crew_size == (link + 1) / seating.crew_size
-}
-
-spec fn painter_behind(seating: Seating, link: Int) -> Int? {
-  if is_in_use(seating, link) { painter_at(seating, link) } else { none }
-}
-
-spec fn painter_ahead(seating: Seating, link: Int) -> Int? {
-  if is_in_use(seating, link) { painter_at(seating, link + 1) } else { none }
-}
-
-spec fn is_place_of(place: Place, painter: Int, seating: Seating) -> Bool {
-  painter_at(seating, place.seat) == painter
-    and (if place.behind is some(behind) {
-      painter_behind(seating, behind.link) == behind.painter
-        and painter_ahead(seating, behind.link) == painter
-    })
-    and (if place.ahead is some(ahead) {
-      painter_behind(seating, ahead.link) == painter
-        and painter_ahead(seating, ahead.link) == ahead.painter
-    })
-}
-
 // All that one thread does. It can't edit what it's given, so its ports are all that it shares.
 // None of them is a clock, and the Office never answers.
 fn run_painter(yard: Yard, painter: Int, lineups: [Lineup], panels: Positive, keeps_stints: Bool)
@@ -205,6 +171,16 @@ fn run_painter(yard: Yard, painter: Int, lineups: [Lineup], panels: Positive, ke
   // Mail is addressed to the painter at the other end, so that's who is woken.
   claim before Outbox.send_trail(_, to, _) { painter_behind(seating, to.link) == to.painter }
   claim before Outbox.send_panel(_, to, _) { painter_ahead(seating, to.link) == to.painter }
+
+  // The thread sets up and runs each shift just as a Rehearsal does, so what's proved there holds
+  // here.
+  claim before Shift.new(place, order_size, _) {
+    order_size == panels and is_as_rehearsed(place, seating)
+  }
+
+  claim before Shift.advance(_, route, _) {
+    yard.painters.get(painter) is some(own) and is_route_of(route, yard, own)
+  }
 
   // A painter only signs for their own seats.
   claim before Office.hand_in(seat, timesheet) {
@@ -228,5 +204,5 @@ fn run_painter(yard: Yard, painter: Int, lineups: [Lineup], panels: Positive, ke
     shifts.all(shift => shift.is_over())
   })
 
-  for shift in take shifts { Office.hand_in(shift.place.seat, shift.timesheet) }
+  for shift in take shifts { Office.hand_in(shift.place.seat, shift.sign_off()) }
 }

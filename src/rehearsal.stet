@@ -6,7 +6,7 @@ import ./brigade { Lineup }
 import ./handshake { Links, Outbox }
 import ./order { Turn, is_found, is_turn, joins_up, trail_before }
 import ./route { Route, is_route_of, one_yard_is_one_line, share_a_line }
-import ./shift { Place, Shift }
+import ./shift { Place, Shift, is_wired }
 import ./stint { Panel, Trail }
 import ./yard { Positive, Yard }
 
@@ -83,11 +83,6 @@ spec fn is_between(
       and is_left_by(panel, trail_before(turns_behind, given))
     none => given == panels_taken(ahead, turns_ahead)
   }
-}
-
-spec fn is_wired(place: Place, position: Int, size: Int, first_link: Int) -> Bool {
-  place.behind?.link == (if position > 0 { some(first_link + position - 1) } else { none })
-    and place.ahead?.link == (if position < size - 1 { some(first_link + position) } else { none })
 }
 
 // What a painter hands in is what they did.

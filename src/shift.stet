@@ -15,6 +15,12 @@ pub data Timesheet { seat: Int, left_at: Int = 0, stints: List<Stint> = [] }
 // and the last nobody ahead.
 pub data Place { seat: Int, behind: Neighbor?, ahead: Neighbor? }
 
+// A place has the link on each side where it has a neighbor, and no other.
+pub spec fn is_wired(place: Place, position: Int, size: Int, first_link: Int) -> Bool {
+  place.behind?.link == (if position > 0 { some(first_link + position - 1) } else { none })
+    and place.ahead?.link == (if position < size - 1 { some(first_link + position) } else { none })
+}
+
 // A lineup's seats are numbered on from `first_seat`, and a link has the number of the seat behind
 // it.
 pub fn Place.new(lineup: [Int], position: Int, first_seat: Int) -> Place {
@@ -48,6 +54,12 @@ pub fn Shift.new(place: Place, panels: Positive, keeps_stints: Bool) -> Shift {
 }
 
 pub fn Shift.is_over(self) -> Bool { @panels_left == 0 }
+
+pub fn Shift.sign_off(take self) -> Timesheet {
+  require @is_over()
+
+  @timesheet
+}
 
 // Works until the shift is over, or the painter has to wait for a neighbor's message.
 pub fn Shift.advance(edit self, route: Route, edit outbox: Outbox) {
