@@ -15,6 +15,7 @@ expect find_cycle(handed_over_at([0, 9, 5, 5, 5, 5])) == Cycle { from: 2, period
 expect find_cycle(handed_over_at([0, 3, 5, 3, 5, 3, 5])) == Cycle { from: 1, period: 2 }
 expect find_cycle(handed_over_at([0, 1, 3, 5, 3, 5])) is none
 expect find_cycle(handed_over_at([0, 1, 2, 3, 4, 5, 5, 5])) is none
+expect find_cycle(handed_over_at([0, 1, 2, 3, 5, 5, 5, 5])) == Cycle { from: 4, period: 1 }
 
 // An order whose handover point moves up a boundary with each panel, and then starts again.
 fn cycling(period: Int, panels: Int) -> List<List<Stint>> {

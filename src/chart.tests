@@ -36,6 +36,11 @@ test "a wide initial is left out" {
     == "░".repeat(20) + "A" + "▒".repeat(39)
 }
 
+test "on a long line, a column shows the step that's under its middle" {
+  long = Yard.parse("stage coloring 600\npainter a 1")
+  expect column_at(long, 0).step == 5 and column_at(long, 59).step == 595
+}
+
 test "narrow stages and steps keep to their columns" {
   long = Yard.parse("stage priming 40 in steps of 10\nstage 塗装 40\nstage c 520\npainter a 1")
   columns = List.filled_by(width, index => column_at(long, index))

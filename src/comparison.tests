@@ -23,6 +23,11 @@ test "the chart has the best, the worst and slowest first, and marks the gaps" {
     """
 }
 
+test "the star is only explained if slowest first was tried" {
+  expect output_chart(shop, Ranking.new([[0, 1, 2]], [60]), 1, 1).ends_with("* slowest first\n")
+  expect not output_chart(shop, Ranking.new([[2, 1, 0]], [60]), 1, 1).contains("*")
+}
+
 test "the recommendation mentions ties, and the gain over the worst" {
   expect recommendation(shop, sample(), 10) == """
     Recommended: b,a,c, at 10.000 panels an hour.

@@ -17,6 +17,7 @@ test "slowness is judged over a whole panel, and ties keep the yard's order" {
 }
 
 expect candidates(crew(3), 1) == [[0, 1, 2]]
+expect candidates(crew(3), 2) == [[0, 1, 2], [2, 1, 0]]
 
 expect candidates(crew(4), 5)
   == [[0, 1, 2, 3], [1, 0, 2, 3], [0, 2, 1, 3], [0, 1, 3, 2], [3, 2, 1, 0]]

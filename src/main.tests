@@ -36,6 +36,22 @@ test "tries only the lineups that it's given, each once" with scenarios {
   })
 }
 
+test "a crew of seven gets 720 tries" with scenarios {
+  var text = "stage coloring 2"
+  for number in 1..=7 { text.add("\npainter p{number} {number}") }
+  with_tool(() => {
+    write_file("seven", text)
+    expect run_command("seven --panels 1").stdout.contains("Tried 720 lineups. That isn't every")
+  })
+}
+
+test "the worst lineup is only shown up close if there's more than one" with scenarios {
+  with_tool(() => {
+    expect run_command("pair -l Bilal -l Asha").stdout.contains("RANKED LAST: Bilal\n")
+    expect not run_command("pair -l Bilal").stdout.contains("RANKED LAST")
+  })
+}
+
 test "says what's wrong with the options" with scenarios {
   with_tool(() => {
     expect run_command("pair -l Asha,Zed")

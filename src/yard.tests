@@ -60,6 +60,7 @@ test "a wrong line is refused, with its number" {
 }
 
 expect refusal("walk -1") == Invalid { problem: :bad_walk, line_number: 1 }
+expect refusal("walk fast") == Invalid { problem: :bad_walk, line_number: 1 }
 expect refusal("") == Invalid { problem: :no_stages }
 expect refusal("stage priming 4") == Invalid { problem: :no_painters }
 
