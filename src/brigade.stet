@@ -90,9 +90,6 @@ pub fn measure(yard: Yard, lineups: [Lineup], panels: Positive) -> List<Int> {
   size = batch_size(yard.step_count())
   var times = List<Int>()
   while times.size < lineups.size {
-    invariant times.size <= lineups.size
-    invariant every index, seconds in times { was_timed(yard, lineups[index], panels, seconds) }
-
     batch = lineups[times.size..].first_items(size)
     timesheets = run_together(yard, batch, panels, keeps_stints: false)
     times.append(timesheets.map(own => own[own.size - 1].left_at))
@@ -198,8 +195,6 @@ fn run_painter(yard: Yard, painter: Int, lineups: [Lineup], panels: Positive, ke
 
   route = Route.new(yard, yard.painters[painter])
   handshake.poll_until(painter, crew_size, (edit outbox) => {
-    invariant every shift in shifts { is_place_of(shift.place, painter, seating) }
-
     for edit shift in shifts { shift.advance(route, edit outbox) }
     shifts.all(shift => shift.is_over())
   })

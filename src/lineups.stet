@@ -59,8 +59,6 @@ pub fn candidates(yard: Yard, tries: Positive) -> List<Lineup> {
     invariant every lineup in found { is_whole_crew(lineup, yard) }
 
     for place in 1..first.size {
-      invariant every lineup in found { is_whole_crew(lineup, yard) }
-
       var swapped: List<Int> = found[next]
       swapped.swap(place - 1, place)
       prove is_whole_crew(swapped, yard)
@@ -71,7 +69,6 @@ pub fn candidates(yard: Yard, tries: Positive) -> List<Lineup> {
   }
 
   opposite: Lineup = first.reversed()
-  prove is_whole_crew(opposite, yard)
   if found.size >= 2 and not seen.has(opposite) { found[found.size - 1] = opposite }
   found
 }

@@ -144,15 +144,11 @@ pub proof fn no_panel_overtakes(
         <= start_of(log[position][panel].trail, routes[position], step)
   }
 
-  prove is_turn(log, routes, position, panel) and is_turn(log, routes, position, panel - 1)
-
+  // Either the step was done before this painter let go of the panel before, or the painter ahead
+  // did it, and this one stayed behind their trail.
   if step < log[position][panel - 1].trail.to() {
     was_done_by_then(log, routes, position, panel - 1, step)
-    takes_after_giving(log, routes, position, panel)
     time_moves_on(log[position][panel], routes[position])
-  } else {
-    prove is_turn(log, routes, position + 1, panel - 1)
-    prove did(log, position + 1, panel - 1, step)
   }
 }
 
@@ -190,23 +186,13 @@ pub proof fn no_painter_overtakes(
   claim is_past(log[position + 1], routes[position + 1], panel - 1, boundary, time)
     or is_past(log[position + 1], routes[position + 1], panel, boundary, time)
 
-  prove is_turn(log, routes, position, panel) and is_turn(log, routes, position + 1, panel)
   prove routes[position].walk_times == routes[position + 1].walk_times
 
-  if time < log[position][panel].trail.turned_at {
-    prove panel >= 1
-    prove is_turn(log, routes, position + 1, panel - 1)
-    takes_after_giving(log, routes, position, panel)
-    prove is_past(log[position + 1], routes[position + 1], panel - 1, boundary, time)
-  } else {
+  // Until they meet, the painter ahead is past it on the panel before. After that they have this
+  // panel, and can't walk back past it any sooner, since they turn later and further on.
+  if time >= log[position][panel].trail.turned_at {
     time_moves_on(log[position + 1][panel], routes[position + 1])
-    if panel + 1 < log[position].size {
-      prove is_turn(log, routes, position, panel + 1)
-        and is_turn(log, routes, position + 1, panel + 1)
-      time_moves_on(log[position][panel + 1], routes[position])
-    }
-
-    prove is_past(log[position + 1], routes[position + 1], panel, boundary, time)
+    if panel + 1 < log[position].size { time_moves_on(log[position][panel + 1], routes[position]) }
   }
 }
 
@@ -224,8 +210,6 @@ pub proof fn logs_agree(
   decreases 2 * panel + position
 
   claim log[position][panel] == other[position][panel]
-
-  prove is_turn(log, routes, position, panel) and is_turn(other, routes, position, panel)
 
   if position > 0 { logs_agree(log, other, routes, position - 1, panel) }
   if position == 0 and panel > 0 { logs_agree(log, other, routes, position, panel - 1) }

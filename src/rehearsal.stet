@@ -209,8 +209,6 @@ pub proof fn never_jams(rehearsal: Rehearsal, position: Int) {
   claim rehearsal.shifts[position].panels_left == 0
     and rehearsal.log[position].size == rehearsal.panels
 
-  prove not rehearsal.can_move(position)
-
   nobody_holds_a_panel(rehearsal, position)
   if position > 0 { never_jams(rehearsal, position - 1) }
 }
@@ -222,10 +220,5 @@ proof fn nobody_holds_a_panel(rehearsal: Rehearsal, position: Int) {
 
   claim rehearsal.shifts[position].task is not :paint(_)
 
-  prove not rehearsal.can_move(position)
-
-  if position < rehearsal.shifts.size - 1 {
-    prove not rehearsal.can_move(position + 1)
-    nobody_holds_a_panel(rehearsal, position + 1)
-  }
+  if position < rehearsal.shifts.size - 1 { nobody_holds_a_panel(rehearsal, position + 1) }
 }

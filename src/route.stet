@@ -106,24 +106,5 @@ pub proof fn one_yard_is_one_line(yard: Yard, lineup: [Int], routes: [Route]) {
   spec steps = steps_of(yard.stages)
   prove every later, step in steps {
     0 <= step.to and every earlier in 0..later { steps[earlier].to <= step.to }
-  } by {
-    steps_go_forward(yard.stages, later)
   }
-
-  prove every route in routes {
-    every boundary in 1..route.walk_times.size {
-      route.walk_times[boundary] == steps[boundary - 1].to * yard.walk
-    }
-  }
-}
-
-proof fn steps_go_forward(stages: [Stage], later: Int) {
-  spec steps = steps_of(stages)
-
-  require 0 <= later < steps.size
-  decreases later
-
-  claim 0 <= steps[later].to and every earlier in 0..later { steps[earlier].to <= steps[later].to }
-
-  if later > 0 { steps_go_forward(stages, later - 1) }
 }

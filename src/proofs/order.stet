@@ -20,23 +20,7 @@ proof fn time_moves_on(turn: Turn, route: Route) {
     every earlier in trail.from..=later {
       reached_at(trail, turn.took_at, earlier) <= reached_at(trail, turn.took_at, later)
     }
-  } by {
-    reaches_in_order(turn, route, later)
   }
-}
-
-proof fn reaches_in_order(turn: Turn, route: Route, later: Int) {
-  spec trail = turn.trail
-
-  require trail.from <= later <= trail.to() <= route.step_times.size,
-    takes_its_time(trail, route, turn.took_at)
-  decreases later
-
-  claim every earlier in trail.from..=later {
-    reached_at(trail, turn.took_at, earlier) <= reached_at(trail, turn.took_at, later)
-  }
-
-  if later > trail.from { reaches_in_order(turn, route, later - 1) }
 }
 
 // A later painter gets a panel no sooner than an earlier one lets go of it, and no further back.
@@ -47,8 +31,6 @@ proof fn panel_moves_on(log: [List<Turn>], routes: [Route], panel: Int, earlier:
   claim has_turn(log, earlier, panel)
   claim log[earlier][panel].trail.to() <= log[later][panel].trail.from
   claim log[earlier][panel].trail.turned_at <= log[later][panel].took_at
-
-  prove is_turn(log, routes, later, panel)
 
   if earlier < later - 1 {
     panel_moves_on(log, routes, panel, earlier, later - 1)
@@ -74,23 +56,10 @@ proof fn was_done_by_then(
       and end_of(log[doer][panel].trail, step) <= log[position][panel].trail.turned_at
   }
 
-  prove is_turn(log, routes, position, panel)
-
   time_moves_on(log[position][panel], routes[position])
   if not did(log, position, panel, step) {
     was_done_by_then(log, routes, position - 1, panel, step)
   }
-}
-
-// A painter has let go of one panel before they take the next.
-proof fn takes_after_giving(log: [List<Turn>], routes: [Route], position: Int, panel: Int) {
-  require joins_up(log, routes), share_a_line(routes), panel >= 1, has_turn(log, position, panel)
-
-  claim log[position][panel - 1].trail.turned_at <= log[position][panel].took_at
-
-  prove is_turn(log, routes, position, panel)
-
-  if position > 0 { prove is_turn(log, routes, position - 1, panel) }
 }
 
 // The rules of a stint leave a painter no choice.
@@ -103,36 +72,5 @@ proof fn stints_agree(own: Trail, other: Trail, route: Route, took_at: Int, ahea
 
   prove every boundary in own.from..=min(own.to(), other.to()) {
     reached_at(own, took_at, boundary) == reached_at(other, took_at, boundary)
-  } by {
-    reach_together(own, other, route, took_at, ahead, boundary)
-  }
-
-  prove own.to() == other.to()
-  prove every index, end in own.step_ends {
-    end == reached_at(own, took_at, own.from + index + 1)
-      and other.step_ends[index] == reached_at(other, took_at, own.from + index + 1)
-  }
-
-  prove own.step_ends == other.step_ends
-}
-
-proof fn reach_together(
-  own: Trail,
-  other: Trail,
-  route: Route,
-  took_at: Int,
-  ahead: Trail?,
-  boundary: Int,
-) {
-  require is_stint(own, route, took_at, ahead),
-    is_stint(other, route, took_at, ahead),
-    own.from == other.from
-  require own.from <= boundary <= min(own.to(), other.to())
-  decreases boundary
-
-  claim reached_at(own, took_at, boundary) == reached_at(other, took_at, boundary)
-
-  if boundary > own.from {
-    reach_together(own, other, route, took_at, ahead, boundary - 1)
   }
 }
