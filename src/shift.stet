@@ -69,7 +69,7 @@ pub fn Shift.advance(edit self, route: Route, edit outbox: Outbox) {
 }
 
 // Returns false if the shift is over, or the task has to wait for a message.
-pub fn Shift.do_task(edit self, route: Route, edit outbox: Outbox) -> Bool {
+pub inline fn Shift.do_task(edit self, route: Route, edit outbox: Outbox) -> Bool {
   // A task uses a link once at most, so however the threads overlap, they might as well have done
   // their tasks one at a time.
   claim Links.put_trail.calls.size
@@ -79,6 +79,11 @@ pub fn Shift.do_task(edit self, route: Route, edit outbox: Outbox) -> Bool {
     <= 1
 
   if @is_over() { return false }
+  var trail_ahead: Trail? = none
+  if @task is :paint(_) and @place.ahead is some(ahead) {
+    trail_ahead = ahead.receive_trail() else return false
+  }
+
   match take replace(edit @task, :take_over) {
     :walk_back(trail) => match @place.behind {
       some(behind) => outbox.send_trail(behind, trail)
@@ -89,15 +94,7 @@ pub fn Shift.do_task(edit self, route: Route, edit outbox: Outbox) -> Bool {
       panel = behind.receive_panel() else return false
       @task = :paint(panel)
     }
-    :paint(panel) => {
-      trail_ahead = if @place.ahead is some(ahead) { ahead.receive_trail() } else { none }
-      if @place.ahead is not none and trail_ahead is none {
-        @task = :paint(panel)
-        return false
-      }
-
-      @paint(panel, route, trail_ahead)
-    }
+    :paint(panel) => @paint(panel, route, trail_ahead)
     :hand_over(panel, trail) => {
       if @place.ahead is some(ahead) { outbox.send_panel(ahead, panel) }
       @task = :walk_back(trail)
