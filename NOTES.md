@@ -6,8 +6,9 @@ SPEC.md is a short brief, so these were decided here.
   Leaving out the start would favor lineups that settle slowly, and needs an arbitrary cut.
 - **What if the painter behind is in an uninterruptible step?** The one who walked back waits at the
   end of that step. The brief only rules out taking over, so they might have been allowed to help.
-- **Can two painters share a step?** No. A step has room for one panel, so a long uninterruptible
-  step can hold up the whole line.
+- **Can two painters share a step?** Not while one of them is painting it. A step has room for one
+  panel, so a long uninterruptible step can hold up the whole line. Two who turn back together walk
+  side by side.
 
 ## Rules that must always hold
 1. Every panel gets each unit of work exactly once, and in order.
@@ -30,7 +31,8 @@ SPEC.md is a short brief, so these were decided here.
 - `--lineup` may leave painters out. A lineup that's given twice is tried once.
 - Besides the `--top` best, the ranking always shows the last lineup, and slowest first if it was tried.
 - Handovers "settle" if, in the second half of the order, none moves by more than a tenth of the
-  line. Cycles of up to 12 panels are named. An order of fewer than 6 panels isn't judged.
+  line. A cycle of up to 12 panels is named, if it covers that half and is seen three times. An
+  order of fewer than 6 panels isn't judged.
 - A painter's "waiting" includes the time between their last panel and the end of the order.
 - A chart is 60 columns wide, so on a longer line a very short stint may not show.
 - A name is one word, with no comma or control character. `#` starts a comment.

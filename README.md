@@ -48,36 +48,73 @@ neighbors: the one ahead says when they left each step and turned back, and the 
 where they meet, and answers with the panel. There's no shared clock, and no lock that the whole
 line uses. A thread works in many lineups at once, so that it seldom has to sleep.
 
-On four cores a handshake takes about 200 ns. The standard yard's 24 lineups paint 2 million panels
-each in 25 s, and 720 lineups of 256 painters paint 200 each in 4 s.
-
 | File in src/ | What it has |
 |-|-|
 | yard.stet | Stages and painters, and how they're read |
+| route.stet | The stages as a row of steps, at one painter's pace |
 | stint.stet | The rules of the line, for one painter and one panel |
 | handshake.stet, shift.stet, brigade.stet | The links between neighbors, a painter's day, and the threads |
+| order.stet, rehearsal.stet, seating.stet, proofs/ | The rules of a whole order, and their proofs. The command runs none of this |
 | lineups.stet, ranking.stet | Which lineups are tried, and which is best |
 | comparison.stet, chart.stet, balance.stet, format.stet | The report |
 
-## What's proved
-For each stint, which is one painter's work on one panel, given their step times and what the
-painter ahead told them:
-- It starts just where the panel was left, and does each step once, in order. The last painter's
-  stint finishes the panel.
-- Each step gets its whole time, and the panel only changes hands between steps.
-- The painter never gets past the one ahead, enters a step before they have finished it, or
-  passes them as they walk back.
-- The painter never waits or stops unless the one ahead is in the way.
+## How long it takes
+Most of the time goes on handshakes, and there's one for each pair of neighbors, panel and lineup.
+What one costs depends on whether the painters have cores to themselves, since a painter who isn't
+running holds up both neighbors. These are from a virtual machine with four AMD EPYC cores:
 
-And among the measured times, no lineup's is shorter than the recommended one's. None is left out of
-the ranking or given another's time. Every lineup paints the same order, so that's the highest output.
+| Run | Cores | Time |
+|-|-|-|
+| The standard yard's 24 lineups, `--panels 100000` | four, idle | about 2 s |
+| | one, idle | about 4 s |
+| | four, each busy with another program | 7 to 12 s |
+| The same, `--panels 2000000` | four, idle | usually about 40 s, and at best 18 s |
+| 720 lineups of 256 painters, on 2,050 steps | four, idle | about 3 s |
+
+A virtual machine's host matters too. Runs were up to eight times slower while it took the cores
+away, which `top` shows as steal. None of this changes the report.
+
+## What's proved
+The proofs are about calls that return, so they don't rule out a panic or running out of memory.
+
+**Over a whole order,** for any yard, lineup and number of panels, and whatever order the painters
+act in:
+- Every panel gets each step exactly once, and in order. The steps are the yard's own: they cover
+  each unit once, are as long as the stage's uninterruptible steps, and take the painter's time.
+- A panel only changes hands between steps, and a step is done in one go.
+- Nobody overtakes. Whenever a painter is past a point between steps, so is the painter ahead,
+  whether they're painting, waiting or walking. A step only starts on a panel once it has ended on
+  the panel before.
+- A painter never waits or stops unless the one ahead is in the way.
+- No message is lost or taken twice. Until the order is done somebody can always act, and nobody
+  can act forever.
+- The order can only go one way, and the painters' timesheets say how it went.
+
+Those are proved of a rehearsal, which runs one lineup's real shifts a task at a time, with plain
+slots for links. To carry them over to the threads, it's proved that a task uses a link once at most,
+that a real link takes and gives messages as a slot does, and that a thread gives its shifts the same
+links, route and number of panels. That the threads then behave as some rehearsal would is an
+argument, which rests on the runtime's locks. It isn't checked by the prover.
+
+**Only neighbors shake hands.** A painter's thread only uses the links on either side of its own
+place in a lineup, and addresses its mail to the painter at the other end. The compiler checks that
+it has no clock, and shares nothing else but the tray for its timesheet and the means to wake a thread.
+
+**The recommendation.** Every lineup that was chosen, including each `--lineup`, is run on the whole
+order, and has each of its painters in one place. It's ranked by the time on its own last painter's
+timesheet. No time is shorter than that of the lineup which the recommendation names. Every lineup
+paints the same order, so that's the highest output.
+
+## What's checked on every run
+- Every place in a lineup hands in a timesheet, only when its shift is over, and it's collected from
+  the right tray. The proof of the recommendation relies on this.
+- A link never holds two messages.
+- A charted lineup takes the same time when it's run again.
 
 ## What's only tested
-- That the stints join up into a whole order in which no work is missed or repeated, and no step ever
-  holds two panels. Turning a yard into step times is only tested too.
-- That the threads pass the right messages, never jam, and give the same result however they're
-  scheduled. They're compared on generated yards with a plain model that has one clock.
-- Reading a yard, choosing the lineups, measuring them and drawing the report.
-
-Every run also checks that a link never holds two messages, and that a charted lineup takes the same
-time when it's run again.
+- That a sleeping thread is woken when it has mail, and gets on with all of its lineups. The threads
+  are compared with the rehearsal and with a plain model that has one clock, on small generated
+  yards and under simulated schedules. Scripts run 256 painters and a line of 5 million steps.
+- That an order which is accepted never overflows the clock.
+- Reading a yard and the names in `--lineup`, and which orders of the crew are the candidates.
+- Working out the figures, charts and verdicts of the report, and printing it.

@@ -4,7 +4,7 @@
 // made here, of the same Shifts that the threads run. Only the links are stand-ins.
 import ./brigade { Lineup }
 import ./handshake { Links, Outbox }
-import ./order { Turn, is_found, is_turn, joins_up, trail_before }
+import ./order { Turn, is_found, joins_up, trail_before }
 import ./route { Route, is_route_of, one_yard_is_one_line, share_a_line }
 import ./shift { Place, Shift, is_wired }
 import ./stint { Panel, Trail }

@@ -1,8 +1,8 @@
 // The rules of the line, for one painter and one panel. There are no threads here.
 //
-// The line is a row of steps, and boundary `b` is the place just before step `b`. A step has room
-// for one painter, who is either painting in it or walking back through it. Panels only wait and
-// change hands at boundaries, which is what makes a step uninterruptible.
+// The line is a row of steps, and boundary `b` is the place just before step `b`. Nobody else is
+// in a step while it's being painted, though painters may walk back through it side by side. Panels
+// only wait and change hands at boundaries, which is what makes a step uninterruptible.
 import ./route { Route }
 
 // A panel can't be copied, so only one painter ever has it, and only `paint` advances it. Whoever
