@@ -36,6 +36,19 @@ test "a wide initial is left out" {
     == "░".repeat(20) + "A" + "▒".repeat(39)
 }
 
+// The first and the fifth painter have the same shade, and here the three between them do nothing.
+test "a handover shows between painters who have the same shade and wide initials" {
+  five = Yard.parse(
+    "stage coloring 4\npainter 王 1\npainter 李 1\npainter 张 1\npainter 刘 1\npainter 陈 1"
+  )
+  stints: List<List<Stint>> = [(0, 3), (3, 3), (3, 3), (3, 3), (3, 4)].map(((from, to)) => {
+    [Stint { from, to, took_at: 0, gave_at: 60 }]
+  })
+
+  expect handovers(five, [0, 1, 2, 3, 4], stints, 1)
+    .contains("1  王{"░".repeat(43)}陈{"░".repeat(13)}  ")
+}
+
 test "on a long line, a column shows the step that's under its middle" {
   long = Yard.parse("stage coloring 600\npainter a 1")
   expect column_at(long, 0).step == 5 and column_at(long, 59).step == 595
