@@ -1,3 +1,5 @@
+import ./yard { Painter, Stage }
+
 // Ten columns to a unit, and five steps.
 const shop = Yard.parse(
   "stage priming 2 in steps of 2\nstage coloring 4\npainter Asha 1\npainter Bilal 1\npainter 李 1"
@@ -47,6 +49,43 @@ test "a handover shows between painters who have the same shade and wide initial
 
   expect handovers(five, [0, 1, 2, 3, 4], stints, 1)
     .contains("1  王{"░".repeat(43)}陈{"░".repeat(13)}  ")
+}
+
+// A painter whose name starts with any character at all, and who does this many units of a panel.
+data Hand { initial: Char, units: Int where 0 <= it <= 6 }
+type Hands = List<Hand> where 1 <= it.size <= 9
+
+test "every band starts with a mark, and the rest of it is the painter's shade" (hands: Hands) {
+  // There's a column for each unit, and the last painter finishes the panel.
+  var stints = List<List<Stint>>(), from = 0
+  for place, hand in hands {
+    to = if place == hands.size - 1 { width } else { from + hand.units }
+    stints.push([Stint { from, to, took_at: 0, gave_at: 0 }])
+    from = to
+  }
+
+  crew = Yard {
+    stages: [Stage { name: "coloring", units: width }],
+    painters: hands.map(hand => Painter { name: "{hand.initial}x", paces: [1] }),
+    walk: 0,
+  }
+
+  columns = List.filled_by(width, index => column_at(crew, index))
+  row = bands(crew, List.filled_by(hands.size, place => place), stints, 0, columns)
+  var marks = List<Int>(), column = 0
+  for c in row.chars {
+    if shades.has("{c}") {
+      expect stints.find_where(own => column < own[0].to).map(place => shade(place)) == "{c}"
+    } else {
+      expect unicode.is_printable(c) and not c.is_space()
+      marks.push(column)
+    }
+
+    column += unicode.char_width(c)
+  }
+
+  expect column == width
+  expect marks == stints.filter(own => own[0].from < own[0].to).map(own => own[0].from)
 }
 
 test "on a long line, a column shows the step that's under its middle" {
