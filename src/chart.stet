@@ -1,6 +1,7 @@
 // Draws who painted which part of each panel, and how the output went.
 //
-// Each row is a panel and runs the length of the line, so a change of shade is a handover.
+// Each row is a panel and runs the length of the line. Shades repeat in a crew of more than four,
+// so every band starts with a mark, and that's what shows a handover.
 import unicode
 import ./brigade { Lineup }
 import ./format
@@ -90,13 +91,18 @@ fn bands(yard: Yard, lineup: Lineup, stints: [List<Stint>], panel: Int, columns:
     length = columns.count(column => stint.from <= column.step < stint.to)
     if length == 0 { continue }
 
-    // An initial that isn't one column wide would push the rest of the row out of line.
-    initial = yard.painters[painter].name.chars.first().map(c => "{c}") else ""
-    line.add(if unicode.display_width(initial) == 1 { initial } else { shade(place) })
-    line.add(shade(place).repeat(length - 1))
+    mark = band_mark(yard.painters[painter].name, length)
+    line.add(mark + shade(place).repeat(length - unicode.display_width(mark)))
   }
 
   line
+}
+
+// Returns the painter's initial, or "|" if it isn't a letter or a digit that fits in the band.
+fn band_mark(name: Str, length: Int) -> Text {
+  initial = name.chars.first() else panic("a name is a word")
+  is_legible = unicode.is_letter(initial) or unicode.is_digit(initial)
+  if is_legible and 1 <= unicode.char_width(initial) <= length { "{initial}" } else { "|" }
 }
 
 // Returns how long the line took to deliver the panels in `from..to`.

@@ -32,10 +32,20 @@ test "shows the first and last panels, with a band for each painter who worked o
 
 expect not handovers(shop, [1, 0], handed_over_at([0, 1, 2]), 3).contains("…")
 
-test "a wide initial is left out" {
+test "a wide initial takes two of its band's columns" {
   columns = List.filled_by(width, index => column_at(shop, index))
   expect bands(shop, [2, 0], handed_over_at([1]), 0, columns)
-    == "░".repeat(20) + "A" + "▒".repeat(39)
+    == "李" + "░".repeat(18) + "A" + "▒".repeat(39)
+}
+
+test band_mark {
+  "Asha", 1       => "A"
+  "7up", 1        => "7"
+  "李", 2         => "李"
+  "李", 1         => "|"
+  "░", 9          => "|"
+  "\u{a0}Asha", 9 => "|"
+  "\u{301}", 9    => "|"
 }
 
 // The first and the fifth painter have the same shade, and here the three between them do nothing.
