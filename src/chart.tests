@@ -116,3 +116,11 @@ test "a long order's bars are runs of panels, and the last may be short" {
   expect output_line(List.filled_by(61, panel => 60 * (panel + 1)))
     == "\nOutput over the order, 2 panels to a bar (█ is 60.000 an hour):\n{"█".repeat(31)}\n"
 }
+
+// Panels are delivered in pairs, 10 seconds and then 110 apart, so any two take 2 minutes.
+test "a panel that's left over at the end doesn't look like a surge" {
+  deliveries =
+    List.filled_by(61, panel => 120 * (panel / 2) + if panel % 2 == 0 { 10 } else { 120 })
+  expect output_line(deliveries)
+    == "\nOutput over the order, 2 panels to a bar (█ is 60.000 an hour):\n{"█".repeat(31)}\n"
+}
