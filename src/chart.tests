@@ -124,3 +124,23 @@ test "a panel that's left over at the end doesn't look like a surge" {
   expect output_line(deliveries)
     == "\nOutput over the order, 2 panels to a bar (█ is 60.000 an hour):\n{"█".repeat(31)}\n"
 }
+
+// The seconds between deliveries, which repeat through the order.
+type Interval = Int where 1 <= it <= 1000
+type Rhythm = List<Interval> where 1 <= it.size <= 6
+
+test "every bar is the output of as many panels in a row as the caption says" (rhythm: Rhythm) {
+  panels = each(1, 59, 60, 61, 119, 120, 121, 122, 200, 203, 301, 359)
+  var times: List<Int> = [0]
+  for panel in 0..panels { times.push(times[panel] + rhythm[panel % rhythm.size]) }
+
+  [_, caption, bars] = output_line(times[1..]).lines() else panic("it's a caption and a row")
+  size = caption.words().filter_map(word => word.to_int())[0]
+  spans = List.filled_by(panels - size + 1, from => times[from + size] - times[from])
+  peak = spans.first_where(span => caption.contains("█ is {format.output(size, span)} an"))
+  expect peak is not none
+
+  // There are just enough bars for the order, and the line's rhythm alone doesn't make them uneven.
+  expect bars.char_count() == panels.ceil_div(size) and bars.char_count() <= width
+  if size % rhythm.size == 0 { expect bars.chars.all(bar => bar == '█') }
+}
