@@ -37,6 +37,8 @@ SPEC.md is a short brief, so these were decided here.
 - A chart is 60 columns wide, so on a longer line a very short stint may not show.
 - A band starts with its painter's initial, or with `|` if that isn't a letter or a digit, or is too
   wide for the band. There are four shades, so in a larger crew they repeat.
+- Every bar of the output chart covers the same number of panels, so the last may overlap the one
+  before.
 - A name is one word, with no comma or control character. `#` starts a comment.
 - There can be at most 256 painters, which is the most threads that the runtime starts.
 - An order is refused if, at the slowest paces, it could take 2^63 seconds. One that's too large for

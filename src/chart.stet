@@ -110,27 +110,22 @@ fn time_for(deliveries: [Int], from: Int, to: Int) -> Int {
   deliveries[to - 1] - if from == 0 { 0 } else { deliveries[from - 1] }
 }
 
-// Some panels in a row, and how long they took.
-data Run { panels: Int, seconds: Int }
-
-fn Run.rate(self) -> F64 { F64(@panels) / F64(@seconds) }
-
-// Splits the order into runs, and draws each one's output as a bar that stands on zero.
+// Splits the order into runs of the same size, and draws each one's output as a bar that stands on
+// zero. The last run may overlap the one before, since a shorter one could be just a burst.
 fn output_line(deliveries: [Int]) -> Text {
   run_size = deliveries.size.ceil_div(width)
-  var runs = List<Run>()
-  for from in 0..deliveries.size by run_size {
-    to = min(from + run_size, deliveries.size)
-    runs.push(Run { panels: to - from, seconds: time_for(deliveries, from, to) })
-  }
-
-  peak = runs.max_by(run => run.rate()) else panic("an order has a panel")
-  bars = runs.map(run => {
-    height = (F64(levels.size) * run.rate() / peak.rate()).round().to_int_clamped(1, levels.size)
-    levels[height - 1]
+  run_times = List.filled_by(deliveries.size.ceil_div(run_size), run => {
+    to = min((run + 1) * run_size, deliveries.size)
+    time_for(deliveries, to - run_size, to)
   })
 
-  top = format.output(peak.panels, peak.seconds)
+  quickest = run_times.min() else panic("an order has a panel")
+  bars = run_times.map(seconds => {
+    height = F64(levels.size) * F64(quickest) / F64(seconds)
+    levels[height.round().to_int_clamped(1, levels.size) - 1]
+  })
+
+  top = format.output(run_size, quickest)
   caption = "Output over the order, {run_size.with_noun("panel", "panels")} to a bar"
   "\n{caption} (█ is {top} an hour):\n{bars.join("")}\n"
 }

@@ -112,7 +112,7 @@ test "narrow stages and steps keep to their columns" {
 
 expect output_line([80, 100, 110]).ends_with("(█ is 360.000 an hour):\n▁▄█\n")
 
-test "a long order's bars are runs of panels, and the last may be short" {
+test "a long order's bars are runs of panels, and those left over get a bar too" {
   expect output_line(List.filled_by(61, panel => 60 * (panel + 1)))
     == "\nOutput over the order, 2 panels to a bar (█ is 60.000 an hour):\n{"█".repeat(31)}\n"
 }
