@@ -110,6 +110,11 @@ test "narrow stages and steps keep to their columns" {
   expect step_marks(long, columns) == "====" + "·".repeat(56)
 }
 
+test "a stage's name is only cut between the characters that a reader sees" {
+  narrow = Yard.parse("stage 🇵🇰🇵🇰 2\nstage किताब 2\nstage c 56\npainter a 1")
+  expect stage_names(narrow, List.filled_by(width, index => column_at(narrow, index))) == "| | |c"
+}
+
 expect output_line([80, 100, 110]).ends_with("(█ is 360.000 an hour):\n▁▄█\n")
 
 test "a long order's bars are runs of panels, and those left over get a bar too" {

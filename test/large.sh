@@ -1,5 +1,5 @@
 #!/bin/sh
-# Runs the built program, $PROGRAM, on the largest crew, on a long line and on a long order.
+# Runs the built program, $PROGRAM, on the largest crew, a long line, a long order and a long name.
 set -e
 
 {
@@ -28,7 +28,12 @@ grep -Eq '^1\* +a,b +2083h 20m 01s ' report
 grep -Eq '^2 +b +2777h 46m 40s ' report
 grep -Eq '^3 +a +5555h 33m 20s ' report
 
-# One that's too long for memory ends with exit code 102.
+# A stage's name of a million letters is cut to the chart's width, without holding up the report.
+printf 'stage %s 5\npainter a 1\n' "$(head -c 1000000 /dev/zero | tr '\0' x)" > name
+timeout 20 "$PROGRAM" name > report
+grep -Eq '^ +\|x{59}$' report
+
+# A line that's too long for memory ends with exit code 102.
 printf 'stage coloring 9000000000000000000\npainter a 1\n' > line
 status=0
 "$PROGRAM" line --panels 1 > report 2> errors || status=$?
