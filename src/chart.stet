@@ -63,9 +63,7 @@ fn column_at(yard: Yard, index: Int) -> Column {
 fn stage_names(yard: Yard, columns: [Column]) -> Text {
   var line = ""
   for span in columns.chunks_by(column => column.stage) {
-    var label: Text = "|{yard.stages[span[0].stage].name}"
-    while unicode.display_width(label) > span.size { _ = label.pop() }
-    line.add(label + " ".repeat(span.size - unicode.display_width(label)))
+    line.add(unicode.fit("|{yard.stages[span[0].stage].name}", span.size, ellipsis: ""))
   }
 
   line.trim_end()
