@@ -111,3 +111,11 @@ test "the two best lineups of the specialists' yard take as long as in the model
   expect best.map(lineup => model_time(shop, lineup, 200)) == [129_698, 129_901]
   expect measure(shop, best, 200) == [129_698, 129_901]
 }
+
+// No machine has the memory for a route along this line.
+test "a painter who's in no lineup doesn't need a route" {
+  shop = Yard.parse("stage coloring 1000000000000000000\npainter a 1\npainter b 1")
+  var links = handshake.new_links(2), trays = List.filled_by(2, _ => Tray {})
+  with Links = edit links, Office = edit trays { run_painter(shop, 1, [[0]], 1, false) }
+  expect trays.all(tray => tray.timesheet is none)
+}
