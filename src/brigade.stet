@@ -179,6 +179,9 @@ fn run_painter(yard: Yard, painter: Int, lineups: [Lineup], panels: Positive, ke
     yard.painters.get(painter) is some(own) and is_route_of(route, yard, own)
   }
 
+  // A route is as large as the line, so only a painter who has a place in some lineup gets one.
+  claim before Route.new(_, _) { any lineup in lineups { lineup.has(painter) } }
+
   // A painter only signs for their own seats.
   claim before Office.hand_in(seat, timesheet) {
     timesheet.seat == seat and painter_at(seating, seat) == painter
