@@ -180,7 +180,9 @@ fn run_painter(yard: Yard, painter: Int, lineups: [Lineup], panels: Positive, ke
   }
 
   // A route is as large as the line, so only a painter who has a place in some lineup gets one.
-  claim before Route.new(_, _) { any lineup in lineups { lineup.has(painter) } }
+  claim before Route.new(_, _) {
+    any lineup in lineups { lineup.has(painter) }
+  }
 
   // A painter only signs for their own seats.
   claim before Office.hand_in(seat, timesheet) {
@@ -196,6 +198,7 @@ fn run_painter(yard: Yard, painter: Int, lineups: [Lineup], panels: Positive, ke
     shifts.push(Shift.new(Place.new(lineup, position, index * crew_size), panels, keeps_stints))
   }
 
+  if shifts.is_empty() { return }
   route = Route.new(yard, yard.painters[painter])
   handshake.poll_until(painter, crew_size, (edit outbox) => {
     for edit shift in shifts { shift.advance(route, edit outbox) }
