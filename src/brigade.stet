@@ -133,8 +133,14 @@ fn run_together(
   var trays = List.filled_by(lineups.size * crew_size, _ => Tray {})
   with Links = edit links, Office = edit trays {
     cores.each(crew_size, painter => {
-      // A thread acts for its own painter, and for nobody else.
-      claim before run_painter(_, acting_for) { acting_for == painter }
+      // A thread acts for its own painter, and for nobody else, on just the job that was asked for.
+      claim before run_painter(in_yard, acting_for, in_lineups, order_size, with_stints) {
+        acting_for == painter
+          and in_yard == yard
+          and in_lineups == lineups
+          and order_size == panels
+          and with_stints == keeps_stints
+      }
 
       run_painter(yard, painter, lineups, panels, keeps_stints)
     })

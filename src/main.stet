@@ -47,13 +47,19 @@ fn choose_lineups(yard: Yard, options: Options) -> List<Lineup> {
     result.size >= 1 and every lineup in result { is_staffed(lineup, yard.painters.size) }
   }
 
-  // Without --lineup it's the candidates, and with it, every lineup that was asked for.
+  // Without --lineup it's the candidates, and with it, just the lineups that were asked for.
   claim if options.lineup.is_empty() {
     succeeds and result == lineups.candidates(yard, options.tries)
   }
 
   claim if succeeds {
     every names in options.lineup { result.has(lineups.parse(yard, names)) }
+  }
+
+  claim if succeeds and not options.lineup.is_empty() {
+    every lineup in result {
+      any names in options.lineup { lineup == lineups.parse(yard, names) }
+    }
   }
 
   if options.lineup.is_empty() { return lineups.candidates(yard, options.tries) }
@@ -94,14 +100,18 @@ fn compare(yard: Yard, options: Options) -> u8 {
   }
 
   // The recommendation is made from that ranking, and so is the close-up under that title.
-  claim before comparison.recommendation(_, shown, _) {
-    last Ranking.new returned ranked and shown == ranked
+  claim before comparison.recommendation(in_yard, shown, panels) {
+    in_yard == yard
+      and panels == options.panels
+      and last Ranking.new returned ranked
+      and shown == ranked
   }
 
-  claim before close_up(title, _, score, _) {
-    if title == "RECOMMENDED" {
-      last Ranking.new returned ranked and score == ranked.recommended()
-    }
+  claim before close_up(title, in_yard, score, _) {
+    in_yard == yard
+      and if title == "RECOMMENDED" {
+        last Ranking.new returned ranked and score == ranked.recommended()
+      }
   }
 
   claim if result == 0 { comparison.recommendation called }
