@@ -37,7 +37,11 @@ port Office {
 locked type Tray { timesheet: Timesheet? = none }
 
 Tray is Office {
-  fn hand_in(edit self, _seat: Int, take timesheet: Timesheet) { @timesheet = timesheet }
+  fn hand_in(edit self, _seat: Int, take timesheet: Timesheet) {
+    claim @timesheet == timesheet
+
+    @timesheet = timesheet
+  }
 }
 
 // Returns whether every simulated time will fit in an Int. Somebody is always painting or walking,
@@ -116,11 +120,12 @@ fn run_together(
 ) -> List<List<Timesheet>> {
   proved require every lineup in lineups { is_staffed(lineup, yard.painters.size) }
 
-  // Each lineup gets the timesheets from its own seats.
+  // Each lineup gets the timesheets from its own seats, just as they were collected.
   claim result.size == lineups.size
   claim every index, own in result {
     own.size == lineups[index].size and every position, timesheet in own {
       timesheet.seat == index * yard.painters.size + position
+        and any collect returned found { found == timesheet }
     }
   }
 
@@ -152,6 +157,8 @@ fn run_together(
 }
 
 fn collect(trays: [Tray], seat: Int) -> Timesheet {
+  claim trays[seat].timesheet == result
+
   timesheet = trays[seat].timesheet else panic("every seat hands in a timesheet")
   if timesheet.seat != seat { panic("a timesheet goes in its own seat's tray") }
   timesheet
@@ -181,18 +188,23 @@ fn run_painter(yard: Yard, painter: Int, lineups: [Lineup], panels: Positive, ke
     order_size == panels and is_as_rehearsed(place, seating)
   }
 
-  claim before Shift.advance(_, route, _) {
+  claim before Shift.do_task(_, route, _) {
     yard.painters.get(painter) is some(own) and is_route_of(route, yard, own)
   }
+
+  claim never uses Links except [Shift.do_task]
 
   // A route is as large as the line, so only a painter who has a place in some lineup gets one.
   claim before Route.new(_, _) {
     any lineup in lineups { lineup.has(painter) }
   }
 
-  // A painter only signs for their own seats.
+  // A painter only signs for their own seats, and hands in just what they signed.
   claim before Office.hand_in(seat, timesheet) {
-    timesheet.seat == seat and painter_at(seating, seat) == painter
+    timesheet.seat == seat
+      and painter_at(seating, seat) == painter
+      and last Shift.sign_off returned signed
+      and timesheet == signed
   }
 
   crew_size = yard.painters.size
@@ -207,7 +219,11 @@ fn run_painter(yard: Yard, painter: Int, lineups: [Lineup], panels: Positive, ke
   if shifts.is_empty() { return }
   route = Route.new(yard, yard.painters[painter])
   handshake.poll_until(painter, crew_size, (edit outbox) => {
-    for edit shift in shifts { shift.advance(route, edit outbox) }
+    // Each shift goes on until it's over, or has to wait for a neighbor's message.
+    for edit shift in shifts {
+      while shift.do_task(route, edit outbox) {}
+    }
+
     shifts.all(shift => shift.is_over())
   })
 

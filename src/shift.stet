@@ -58,14 +58,9 @@ pub fn Shift.is_over(self) -> Bool { @panels_left == 0 }
 pub fn Shift.sign_off(take self) -> Timesheet {
   require @is_over()
 
+  claim result == old @timesheet
+
   @timesheet
-}
-
-// Works until the shift is over, or the painter has to wait for a neighbor's message.
-pub fn Shift.advance(edit self, route: Route, edit outbox: Outbox) {
-  claim never uses Links except [Shift.do_task]
-
-  while @do_task(route, edit outbox) {}
 }
 
 // Returns false if the shift is over, or the task has to wait for a message.
