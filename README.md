@@ -74,6 +74,11 @@ running holds up both neighbors. These are from a virtual machine with four AMD 
 A virtual machine's host matters too. Runs were up to eight times slower while it took the cores
 away, which `top` shows as steal. None of this changes the report.
 
+## How much memory it takes
+Each painter who's in a lineup needs about 16 bytes for each step of the line, and in a charted
+lineup, about 64 for each panel. So 256 painters on a million steps take 4.3 GB, and 64 painters with
+`--panels 100000` take 420 MB. Nothing checks beforehand that a run will fit.
+
 ## What's proved
 The proofs are about calls that return, so they don't rule out a panic or running out of memory.
 
@@ -85,7 +90,8 @@ act in:
 - Nobody overtakes. Whenever a painter is past a point between steps, so is the painter ahead,
   whether they're painting, waiting or walking. A step only starts on a panel once it has ended on
   the panel before.
-- A painter never waits or stops unless the one ahead is in the way.
+- A painter who has a panel never waits or stops unless the one ahead is in the way. The panel
+  changes hands as soon as that one has walked back to it, and it's between steps.
 - No message is lost or taken twice. Until the order is done somebody can always act, and nobody
   can act forever.
 - The order can only go one way, and the painters' timesheets say how it went.
@@ -100,10 +106,11 @@ argument, which rests on the runtime's locks. It isn't checked by the prover.
 place in a lineup, and addresses its mail to the painter at the other end. The compiler checks that
 it has no clock, and shares nothing else but the tray for its timesheet and the means to wake a thread.
 
-**The recommendation.** Every lineup that was chosen, including each `--lineup`, is run on the whole
-order, and has each of its painters in one place. It's ranked by the time on its own last painter's
-timesheet. No time is shorter than that of the lineup which the recommendation names. Every lineup
-paints the same order, so that's the highest output.
+**The recommendation.** Every lineup that was chosen is run on the whole order, in the yard that was
+read, and has each of its painters in one place. With `--lineup`, those are the ones that were given,
+and no others. Each is ranked by the time on its own last painter's timesheet, which is handed in and
+collected unaltered. No time is shorter than that of the recommended lineup. Every lineup paints the
+same order, so that's the highest output. Spelling a lineup out as names is only tested.
 
 ## What's checked on every run
 - Every place in a lineup hands in a timesheet, only when its shift is over, and it's collected from

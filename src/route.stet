@@ -59,7 +59,7 @@ pub fn Route.new(yard: Yard, painter: Painter) -> Route {
 
   var step_times = List<Positive>(), walk_times: List<Seconds> = [0], units = 0
 
-  // A line that's too long for memory is found out here, before it has filled any.
+  // If the system won't grant the memory for a line this long, it says so before any is filled.
   walk_times.reserve(yard.step_count())
   for index, stage in yard.stages {
     invariant units == units_in(yard.stages[..index])
