@@ -1,40 +1,55 @@
 # Notes
 
 ## Open questions about the spec
-SPEC.md is a short brief, so these were decided here.
-- **What is "output"?** Panels per hour over a whole order, from an empty line to the last delivery.
-  Leaving out the start would favor lineups that settle slowly, and needs an arbitrary cut. The
-  order's size can change the answer: the specialists' yard has a different best lineup for 10, 50
-  and 200 panels.
-- **What if the painter behind is in an uninterruptible step?** The one who walked back waits at the
-  end of that step. The brief only rules out taking over, so they might have been allowed to help.
-- **Can two painters share a step?** Not while one of them is painting it. A step has room for one
-  panel, so a long uninterruptible step can hold up the whole line. Two who turn back together walk
-  side by side.
-- **Are names that look alike the same name?** No, they're compared byte for byte. So the two ways to
-  encode José are two painters, and `--lineup` needs the yard's. They could be normalized instead.
-- **Should a run that's too large for memory be refused?** It isn't, since the brief sets no limit on
-  a yard or an order. The alternative is a fixed limit on painters times steps, and times panels.
+- **What if `--lineup` lists every workable order?** The report says "That isn't every order of the
+  crew", which is true. The words "that's workable" are kept for a run without `--lineup`.
 
 ## Rules that must always hold
 1. Every panel gets each unit of work exactly once, and in order.
 2. No painter ever overtakes another.
 3. Nobody takes over a panel, or pauses, in the middle of an uninterruptible step.
-4. No lineup that was tried has a higher measured output than the recommended one.
-5. The same yard gives the same report, however the threads are scheduled, and the line never jams.
+4. No lineup that was measured, in any round of a search, has a higher output than the recommended one.
+5. The same yard and options give the same report, however the threads are scheduled, and the line
+   never jams.
 6. A painter only ever shakes hands with the two painters beside them. There's no shared clock.
+7. Nobody ever paints a unit of a stage that they aren't trained for.
+8. Every lineup that's tried is workable. That means that its first painter is trained for the first
+   stage and its last for the last, no stage lies after a painter's last stage and before the next
+   painter's first, and nobody's stages all come before those of anyone behind them.
 
 ## Other rules that a user would notice
 - Time is in whole seconds. A single unit of work is never split, so a takeover waits for its end.
-- The day starts with everybody at the start of an empty line, so the last painter does all of the
-  first panel. Only the order's panels are started, and all of them are finished.
+- Output is panels per hour over the whole order, from an empty line to the last delivery. So the
+  best lineup can depend on `--panels`.
+- The day starts with an empty line, and each painter at the start of their first stage, or beside the
+  painter behind if that's further on. Getting there takes no time, and doesn't count as walking.
+  Only the order's panels are started, and all of them are finished.
+- A painter who reaches the end of their last stage holds the panel there until the one ahead comes
+  for it. A painter walks back no further than the start of their first stage, and waits there for
+  the panel. Both count as waiting.
+- Nobody helps in or shares a step that's being painted, so whoever walks back to one waits at its
+  end. Two who turn back together walk side by side.
 - A painter doesn't start a step once the one ahead has entered it on the way back. If both get to
   it in the same second, the one who's coming back goes first.
-- "Slowest" means the longest time for a whole panel alone. Equals keep the yard's order.
-- If the crew has more orders than `--tries`, it tries slowest first, the orders that are the fewest
-  swaps of neighbors from that, and fastest first.
+- "Slowest" means the most seconds per unit, over all the units that the painter is trained for.
+  Equals keep the yard's order.
+- If the crew has at most `--tries` orders, workable or not, every workable one is tried. Those that
+  are the fewest swaps of neighbors from slowest first come first. If any was skipped, the report
+  says "That's every order of the crew that's workable."
+- If it has more, a search tries `--tries` workable orders, or all of them if there are fewer. Either
+  way, the report says "That isn't every order of the crew."
+  - It opens with slowest first and its reverse, where they're workable, and then an order that's
+    workable if any is: each place goes to whoever can take it and whose training ends soonest.
+  - It goes on in rounds of 48 lineups, or an eighth of all so far if that's more. Each is one of the
+    16 best so far, with one painter moved or two swapped. These are drawn from a fixed seed.
+  - While the draws give orders that are unworkable or already tried, it draws on more than 16. If
+    they still don't fill the round, other workable orders do.
 - Of lineups that tie, the first that was tried is recommended.
 - `--lineup` may leave painters out. A lineup that's given twice is tried once.
+- An unworkable `--lineup` exits with 2, and gives the lineup and one fault, though it may have more.
+  Without `--lineup`, a crew that has no workable order exits with 1.
+- A painter needs at least one number, and no `-` between two numbers. A line with a `-` needs an
+  entry for every stage. A yard is refused if nobody is trained for a stage, even with `--lineup`.
 - Besides the `--top` best, the ranking always shows the last lineup, and slowest first if it was tried.
 - Handovers "settle" if, in the second half of the order, none moves by more than a tenth of the
   line. A cycle of up to 12 panels is named, if it covers that half and is seen three times. An
@@ -46,8 +61,9 @@ SPEC.md is a short brief, so these were decided here.
   wide for the band. There are four shades, so in a larger crew they repeat.
 - Every bar of the output chart covers the same number of panels, so the last may overlap the one
   before.
-- A name is one word, with no comma or control character. `#` starts a comment.
+- A name is one word, with no comma or control character. `#` starts a comment. Names are compared
+  byte for byte, so the two ways to encode José are two painters.
 - There can be at most 256 painters, which is the most threads that the runtime starts.
 - An order is refused if, at the slowest paces, it could take 2^63 seconds.
-- If the system refuses memory, the run ends with exit code 102. A system that grants more than it
-  has, as Linux does, may kill the run instead.
+- There's no limit on the size of a yard or an order. If the system refuses memory, the run ends with
+  exit code 102. A system that grants more than it has, as Linux does, may kill the run instead.
