@@ -71,7 +71,7 @@ fn sum_up(stints: [Stint], route: Route, units_before: [Int]) -> Day {
   var units = 0, painting = 0, walking = 0, turned_from = 0
   for stint in stints {
     units += units_before[stint.to] - units_before[stint.from]
-    for step in stint.from..stint.to { painting += route.step_times[step] }
+    for step in stint.from..stint.to { painting += route.time_for(step) }
     walking += route.walk_times[turned_from] - route.walk_times[stint.from]
     turned_from = stint.to
   }

@@ -53,8 +53,8 @@ pub fn fits_on_clock(yard: Yard, panels: Positive) -> Bool {
 fn longest_order(yard: Yard, panels: Positive) -> Int? {
   var panel_time = 0
   for index, stage in yard.stages {
-    slowest = try yard.painters.map(painter => Int(painter.paces[index])).max()
-    unit_time = try slowest.checked_add(yard.walk)
+    slowest = try yard.painters.filter_map(painter => painter.pace_for(index)).max()
+    unit_time = try Int(slowest).checked_add(yard.walk)
     panel_time = try panel_time.checked_add(try unit_time.checked_mul(stage.units))
   }
 

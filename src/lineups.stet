@@ -29,19 +29,32 @@ spec fn is_whole_crew(lineup: [Int], yard: Yard) -> Bool {
   lineup.size == yard.painters.size and is_staffed(lineup, yard.painters.size)
 }
 
-// Returns the whole crew, ordered by how long each would take over a panel alone.
+// Returns the whole crew, from the most seconds per unit to the fewest.
 pub fn slowest_first(yard: Yard) -> Lineup {
   claim is_whole_crew(result, yard)
 
-  List
-    .filled_by(yard.painters.size, painter => painter)
-    .sorted_by(painter => -time_alone(yard, yard.painters[painter]))
+  averages = yard.painters.map(painter => average_pace(yard, painter))
+  var crew = List.filled_by(yard.painters.size, painter => painter)
+  crew.sort_with((one, other) => averages[one].is_slower_than(averages[other]))
+  crew
 }
 
-fn time_alone(yard: Yard, painter: Painter) -> Int {
-  var seconds = 0
-  for index, stage in yard.stages { seconds += stage.units * painter.paces[index] }
-  seconds
+// It's kept as a fraction, so that rounding can't make or break a tie.
+data AveragePace { seconds: Int, units: Int }
+
+fn AveragePace.is_slower_than(self, other: AveragePace) -> Bool {
+  i128(@seconds) * other.units > i128(other.seconds) * @units
+}
+
+// It's over all the units that the painter is trained for.
+fn average_pace(yard: Yard, painter: Painter) -> AveragePace {
+  var seconds = 0, units = 0
+  for index, stage in yard.stages[painter.first_stage..painter.end_stage()] {
+    seconds += stage.units * painter.paces[index]
+    units += stage.units
+  }
+
+  AveragePace { seconds, units }
 }
 
 // Returns `tries` different orders of the whole crew, or all of them if there are fewer.

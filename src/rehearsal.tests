@@ -37,7 +37,7 @@ fn Rehearsal.coats(self) -> List<List<Coat>> {
       trail = @log[place][panel].trail
       for index, end in trail.step_ends {
         step = trail.from + index
-        coats.push(Coat { panel, step, place, start: end - route.step_times[step], end })
+        coats.push(Coat { panel, step, place, start: end - route.time_for(step), end })
       }
     }
 

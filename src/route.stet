@@ -1,10 +1,18 @@
 // Turns a yard's stages into the row of steps that the rules of the line are about.
 import ./yard { Painter, Positive, Seconds, Stage, Yard }
 
-// The line as one painter finds it. `walk_times[b]` is the time to walk from boundary `b` back to
-// the start.
-pub data Route { step_times: List<Positive>, walk_times: List<Seconds> }
-  where walk_times.size == step_times.size + 1
+// The line as one painter finds it. They only have times for the steps that they're trained for,
+// which begin at `first_step`. `walk_times[b]` is the time to walk from boundary `b` back to the
+// start.
+pub data Route { first_step: Size = 0, step_times: List<Positive>, walk_times: List<Seconds> }
+  where first_step + step_times.size < walk_times.size
+
+// The boundary at the end of the painter's last stage.
+pub fn Route.end(self) -> Int { @first_step + @step_times.size }
+
+pub fn Route.line_end(self) -> Int { @walk_times.size - 1 }
+
+pub fn Route.time_for(self, step: Int) -> Positive { @step_times[step - @first_step] }
 
 // A step is the units `from..to` of a panel's work, counted from the start of the line.
 pub spec data Step { stage: Int, from: Int, to: Int }
@@ -34,10 +42,15 @@ pub spec fn steps_of(stages: [Stage]) -> [Step] {
   })
 }
 
-// Each step takes the time of all its units, at the painter's pace for its stage.
-spec fn has_paces(step_times: [Positive], steps: [Step], paces: [Positive]) -> Bool {
-  step_times.size == steps.size and every index, step in steps {
-    paces.get(step.stage) is some(pace) and step_times[index] == (step.to - step.from) * pace
+// There's a time for just the steps that the painter is trained for. Each takes the time of all its
+// units, at the painter's pace for its stage.
+spec fn has_paces(first_step: Int, times: [Positive], steps: [Step], painter: Painter) -> Bool {
+  every index, step in steps {
+    match painter.pace_for(step.stage) {
+      some(pace) =>
+        times.get(index - first_step) is some(time) and time == (step.to - step.from) * pace
+      none => times.get(index - first_step) is none
+    }
   }
 }
 
@@ -50,29 +63,33 @@ spec fn has_walks(walk_times: [Seconds], steps: [Step], walk: Int) -> Bool {
 
 pub spec fn is_route_of(route: Route, yard: Yard, painter: Painter) -> Bool {
   steps = steps_of(yard.stages)
-  has_paces(route.step_times, steps, painter.paces)
+  has_paces(route.first_step, route.step_times, steps, painter)
     and has_walks(route.walk_times, steps, yard.walk)
 }
 
 pub fn Route.new(yard: Yard, painter: Painter) -> Route {
   claim is_route_of(result, yard, painter)
 
+  first_step = yard.steps_before(painter.first_stage)
   var step_times = List<Positive>(), walk_times: List<Seconds> = [0], units = 0
 
   // If the system won't grant the memory for a line this long, it says so before any is filled.
   walk_times.reserve(yard.step_count())
   for index, stage in yard.stages {
     invariant units == units_in(yard.stages[..index])
-    invariant has_paces(step_times, steps_of(yard.stages[..index]), painter.paces)
+    invariant has_paces(first_step, step_times, steps_of(yard.stages[..index]), painter)
     invariant has_walks(walk_times, steps_of(yard.stages[..index]), yard.walk)
 
-    spec first = step_times.size
+    spec first = walk_times.size - 1
     spec steps = steps_of(yard.stages[..=index])
     prove yard.stages[..=index][..index] == yard.stages[..index]
     step_count = stage.units / stage.step_units
     prove steps.size == first + step_count
     prove step_count * stage.step_units == stage.units
-    step_times.grow_by(step_count, stage.step_units * painter.paces[index])
+    if painter.pace_for(index) is some(pace) {
+      step_times.grow_by(step_count, stage.step_units * pace)
+    }
+
     for done in 0..step_count {
       invariant units == units_in(yard.stages[..index]) + done * stage.step_units
       invariant has_walks(walk_times, steps[..first + done], yard.walk)
@@ -83,7 +100,7 @@ pub fn Route.new(yard: Yard, painter: Painter) -> Route {
     }
   }
 
-  Route { step_times, walk_times }
+  Route { first_step, step_times, walk_times }
 }
 
 // Everybody walks the same line, and it takes no less time to walk back from further along it.

@@ -45,7 +45,7 @@ fn Trail.start_behind(self, route: Route, step: Size, ready_at: Int) -> Int? {
 pub spec fn end_of(trail: Trail, step: Int) -> Int { trail.step_ends[step - trail.from] }
 
 pub spec fn start_of(trail: Trail, route: Route, step: Int) -> Int {
-  end_of(trail, step) - route.step_times[step]
+  end_of(trail, step) - route.time_for(step)
 }
 
 // When a painter who took a panel at `took_at` had brought it as far as a boundary.
@@ -135,7 +135,7 @@ pub fn Panel.paint(edit self, route: Route, ahead: Trail?) -> Trail {
       and now == reached_at(own, @ready_at, step)
 
     if ahead is some(trail) { now = trail.start_behind(route, step, now) else break }
-    now += route.step_times[step]
+    now += route.time_for(step)
     own.step_ends.push(now)
   }
 

@@ -10,18 +10,29 @@ pub type Seconds = Int where it >= 0
 pub data Stage { name: Text, units: Positive, step_units: Positive = 1 }
   where units % step_units == 0
 
-// A pace is the seconds that a unit of work takes. There's one for each stage.
-pub data Painter { name: Text, paces: List<Positive> }
+// A pace is the seconds that a unit of work takes. There's one for each stage that the painter is
+// trained for, and those follow one another from `first_stage`.
+pub data Painter { name: Text, first_stage: Size = 0, paces: List<Positive> } where paces.size >= 1
+
+// The stage after the painter's last.
+pub fn Painter.end_stage(self) -> Int { @first_stage + @paces.size }
+
+// Returns none if the painter isn't trained for the stage.
+pub fn Painter.pace_for(self, stage: Int) -> Positive? { @paces.get(stage - @first_stage) }
 
 // `walk` is the time that it takes to walk back past one unit of work.
 pub data Yard { stages: List<Stage>, painters: List<Painter>, walk: Seconds }
   where stages.size >= 1,
     1 <= painters.size <= max_painters,
-    every painter in painters { painter.paces.size == stages.size }
+    every painter in painters { painter.end_stage() <= stages.size }
 
 pub fn Yard.units(self) -> Int { @stages.sum(stage => Int(stage.units)) }
 
-pub fn Yard.step_count(self) -> Int { @stages.sum(stage => stage.units / stage.step_units) }
+pub fn Yard.step_count(self) -> Int { @steps_before(@stages.size) }
+
+pub fn Yard.steps_before(self, end: Int) -> Size {
+  @stages[..end].sum(stage => stage.units / stage.step_units)
+}
 
 pub table Problem   | message: LogLine {
   unknown_line      | "expected a line that starts with stage, painter or walk"
