@@ -1,7 +1,7 @@
 // A plain version of the line, for the threads to be compared with. It has one clock, looks at the
 // whole floor every second, and calls none of the program's code.
 import ./shift { Stint }
-import ./yard { Painter, Stage, Yard }
+import ./yard { Painter, Positive, Stage, Yard }
 
 // Small yards, in which ties and holdups are common.
 type Small = Int where 1 <= it <= 4
@@ -27,6 +27,52 @@ pub fn Sketch.yard(self) -> Yard {
     }),
     walk: @walk,
   }
+}
+
+type StageIndex = Int where 0 <= it <= 3
+
+// Each painter is trained for two stages out of four, in either order, and for those between.
+pub data Training { ends: List<(StageIndex, StageIndex)> where 1 <= it.size <= 6 }
+
+pub fn Training.yard(self) -> Yard { trained_crew(@ends.map(((a, b)) => (min(a, b), max(a, b)))) }
+
+// A crew for the stages a to d, from each painter's first and last stage. Their paces are jumbled.
+pub fn trained_crew(stages: [(Int, Int)]) -> Yard {
+  Yard {
+    stages: ["a", "b", "c", "d"].map(name => Stage { name, units: 2 }),
+    painters: List.filled_by(stages.size, index => {
+      (first, last) = stages[index]
+      paces = List.filled_by(last - first + 1, stage => Positive(1 + (3 * index + stage) % 5))
+      Painter { name: "p{index}", first_stage: first, paces }
+    }),
+    walk: 1,
+  }
+}
+
+fn stages_of(painter: Painter) -> List<Int> {
+  List.filled_by(painter.paces.size, index => painter.first_stage + index)
+}
+
+pub fn is_workable(yard: Yard, lineup: [Int]) -> Bool {
+  trained = lineup.map(painter => stages_of(yard.painters[painter]))
+  if not trained[0].has(0) or not trained[lineup.size - 1].has(yard.stages.size - 1) {
+    return false
+  }
+
+  for place in 1..lineup.size {
+    own = trained[place]
+    for stage in 0..yard.stages.size {
+      is_between =
+        trained[place - 1].all(other => other < stage) and own.all(other => stage < other)
+      if is_between { return false }
+    }
+
+    if trained[..place].any(behind => own.all(stage => behind.all(other => stage < other))) {
+      return false
+    }
+  }
+
+  true
 }
 
 data Step { stage: Int, units: Int }
