@@ -66,9 +66,10 @@ pub fn verdict(yard: Yard, stints: [List<Stint>]) -> Text {
 // The units that a painter painted, and the seconds that they spent painting and walking.
 data Day { units: Int, painting: Int, walking: Int }
 
-// `units_before[b]` is the work between the start of the line and boundary `b`.
+// `units_before[b]` is the work between the start of the line and boundary `b`. A painter takes
+// their first panel just where they start the day, so there's no walk before it.
 fn sum_up(stints: [Stint], route: Route, units_before: [Int]) -> Day {
-  var units = 0, painting = 0, walking = 0, turned_from = 0
+  var units = 0, painting = 0, walking = 0, turned_from = stints[0].from
   for stint in stints {
     units += units_before[stint.to] - units_before[stint.from]
     for step in stint.from..stint.to { painting += route.time_for(step) }

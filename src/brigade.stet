@@ -8,7 +8,7 @@ part seating
 
 import cores
 import ./handshake { Links, Neighbor, Outbox }
-import ./route { Route, is_route_of }
+import ./route { Route, is_route_of, starting_point }
 import ./shift { Place, Shift, is_wired, Stint, Timesheet }
 import ./yard { Positive, Yard }
 
@@ -184,7 +184,7 @@ fn run_painter(yard: Yard, painter: Int, lineups: [Lineup], panels: Positive, ke
 
   // The thread sets up and runs each shift just as a Rehearsal does, so what's proved there holds
   // here.
-  claim before Shift.new(place, order_size, _) {
+  claim before Shift.new(place, _, order_size, _) {
     order_size == panels and is_as_rehearsed(place, seating)
   }
 
@@ -213,7 +213,8 @@ fn run_painter(yard: Yard, painter: Int, lineups: [Lineup], panels: Positive, ke
     invariant every shift in shifts { is_place_of(shift.place, painter, seating) }
 
     position = lineup.find(painter) else continue
-    shifts.push(Shift.new(Place.new(lineup, position, index * crew_size), panels, keeps_stints))
+    place = Place.new(lineup, position, index * crew_size)
+    shifts.push(Shift.new(place, starting_point(yard, lineup, position), panels, keeps_stints))
   }
 
   if shifts.is_empty() { return }

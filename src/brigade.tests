@@ -47,13 +47,24 @@ test "a panel that's one uninterruptible step is left to the last painter" {
   ]
 }
 
+// Steps 0 and 1 are stage a, and so on. The third painter could start further back than the second.
+test "the day starts at each painter's first stage, or beside the painter behind" {
+  shop = model.trained_crew([(0, 1), (2, 2), (1, 2), (3, 3)])
+  stints = simulate(only: [], () => trace(shop, [0, 1, 2, 3], 4))
+  expect stints.map(own => (own[0].from, own[0].to)) == [(0, 4), (4, 4), (4, 6), (6, 8)]
+  expect stints == model.run(shop, [0, 1, 2, 3], 4)
+}
+
 fn model_time(shop: Yard, lineup: Lineup, panels: Int) -> Int {
   model.run(shop, lineup, panels)[lineup.size - 1][panels - 1].gave_at
 }
 
-// Some of the crew, in any order.
+// Some of the crew, in any order that's workable.
 fn draw_lineup(shop: Yard, edit rng: random.Rng) -> Lineup {
-  rng.sample(as_listed(shop), rng.between(1, shop.painters.size))
+  loop {
+    lineup = rng.sample(as_listed(shop), rng.between(1, shop.painters.size))
+    if model.is_workable(shop, lineup) { return lineup }
+  }
 }
 
 test "lineups that run together take as long as each does in the model" (sketch: Sketch, seed: u8) {

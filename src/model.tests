@@ -12,9 +12,26 @@ pub data Sketch {
   paces: List<[Small; 3]> where 1 <= it.size <= 5,
   walk: Int where 0 <= it <= 3,
   panels: Int where 1 <= it <= 12,
+  training: [(StageIndex, StageIndex); 5]? = none,
 }
 
+// Each painter's first and last stage are as near to the drawn ones as leaves the crew workable in
+// the order that it's listed.
 pub fn Sketch.yard(self) -> Yard {
+  var shop = @fully_trained(), reach = 0, floor = 0
+  training = @training else return shop
+  for index, edit painter in shop.painters {
+    first = min(training[index].0, min(reach, @stages.size - 1))
+    floor = max(floor, first)
+    wanted = if index == @paces.size - 1 { @stages.size } else { training[index].1 + 1 }
+    reach = min(max(wanted, floor + 1), @stages.size)
+    painter = Painter { name: painter.name, first_stage: first, paces: painter.paces[first..reach] }
+  }
+
+  shop
+}
+
+fn Sketch.fully_trained(self) -> Yard {
   Yard {
     stages: @stages.map(stage => Stage {
       name: "stage",
@@ -81,7 +98,7 @@ type Activity = standing | painting | walking
 // While a worker is painting or walking, `at` is the step that they're in. Otherwise it's the step
 // that they're standing in front of.
 data Worker {
-  paces: List<Int>,
+  paces: Map<Int, Int>,  // by stage, for those that they're trained for
   at: Int = 0,
   activity: Activity = :standing,
   busy_until: Int = 0,
@@ -100,7 +117,15 @@ pub fn run(yard: Yard, lineup: [Int], panels: Int) -> List<List<Stint>> {
     }
   }
 
-  workers = lineup.map(painter => Worker { paces: yard.painters[painter].paces.map(pace => pace) })
+  var workers = List<Worker>(), at = 0
+  for index in lineup {
+    painter = yard.painters[index]
+    while steps[at].stage < painter.first_stage { at += 1 }
+    var paces = Map<Int, Int>()
+    for number, stage in stages_of(painter) { paces[stage] = painter.paces[number] }
+    workers.push(Worker { paces, at })
+  }
+
   var floor = Floor { steps, workers, walk: yard.walk, panels }
   while floor.workers.any(worker => worker.stints.size < panels) { floor.tick() }
   floor.workers.map(worker => worker.stints)
@@ -153,6 +178,7 @@ fn Floor.move_back(edit self, place: Int) -> Bool {
     return true
   }
 
+  if not worker.paces.has(@steps[worker.at - 1].stage) { return false }
   edit walker = @workers[place]
   walker.at -= 1
   walker.busy_until = @now + @steps[walker.at].units * @walk
@@ -165,8 +191,9 @@ fn Floor.start_step(edit self, place: Int) {
   edit worker = @workers[place]
   if worker.activity is not :standing or worker.holding is none { return }
   step = @steps[worker.at]
+  pace = worker.paces.get(step.stage) else return
   worker.activity = :painting
-  worker.busy_until = @now + step.units * worker.paces[step.stage]
+  worker.busy_until = @now + step.units * pace
 }
 
 fn Floor.pick_up(edit self, place: Int) {

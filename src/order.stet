@@ -2,16 +2,17 @@
 // with every panel so far, by position in the lineup and then by panel.
 part proofs/order
 
-import ./route { Route, share_a_line }
-import ./stint { Trail, back_at, end_of, is_stint, reached_at, start_of, takes_its_time }
+import ./route { Route, day_start, share_a_line }
+import ./stint {
+  Trail, back_at, end_of, is_stint, keeps_to_training, reached_at, start_of, takes_its_time,
+}
 
 // One painter's turn with one panel.
 pub data Turn { took_at: Int, trail: Trail }
 
-// The trail that a painter walks back from to get this panel. The day begins at the start of the
-// line.
-pub spec fn trail_before(turns: [Turn], panel: Int) -> Trail {
-  if 1 <= panel <= turns.size { turns[panel - 1].trail } else { Trail {} }
+// The trail that a painter walks back from to get this panel. Their day begins at `start`.
+pub spec fn trail_before(turns: [Turn], start: Size, panel: Int) -> Trail {
+  if 1 <= panel <= turns.size { turns[panel - 1].trail } else { Trail.standing_at(start) }
 }
 
 // The first painter finds a blank panel when they get back to the start. Anybody else finds it just
@@ -27,8 +28,8 @@ pub spec fn is_found(
   require 0 <= position < log.size, routes.size == log.size, panel >= 0
 
   if position == 0 {
-    last = trail_before(log[0], panel)
-    last.to() <= routes[0].step_times.size and boundary == 0 and time == back_at(last, routes[0], 0)
+    last = trail_before(log[0], day_start(routes, 0), panel)
+    last.to() <= routes[0].line_end() and boundary == 0 and time == back_at(last, routes[0], 0)
   } else {
     panel < log[position - 1].size
       and boundary == log[position - 1][panel].trail.to()
@@ -46,8 +47,8 @@ pub spec fn is_turn(log: [List<Turn>], routes: [Route], position: Int, panel: In
     and if position == log.size - 1 {
       is_stint(trail, routes[position], took_at, none)
     } else {
-      panel <= log[position + 1].size
-        and is_stint(trail, routes[position], took_at, trail_before(log[position + 1], panel))
+      ahead = trail_before(log[position + 1], day_start(routes, position + 1), panel)
+      panel <= log[position + 1].size and is_stint(trail, routes[position], took_at, ahead)
     }
 }
 
@@ -70,7 +71,7 @@ spec fn did(log: [List<Turn>], position: Int, panel: Int, step: Int) -> Bool {
 // Rule 1: a panel that the last painter has had has had every step.
 pub proof fn no_step_is_missed(log: [List<Turn>], routes: [Route], panel: Int, step: Int) {
   require joins_up(log, routes), has_turn(log, log.size - 1, panel)
-  require 0 <= step < routes[log.size - 1].step_times.size
+  require 0 <= step < routes[log.size - 1].line_end()
 
   claim any position in 0..log.size { did(log, position, panel, step) }
 
@@ -158,7 +159,7 @@ pub proof fn no_panel_overtakes(
 spec fn is_past(turns: [Turn], route: Route, panel: Int, boundary: Int, time: Int) -> Bool {
   Turn { took_at, trail } = turns.get(panel) else return false
   has_gone = took_at <= time
-    and 0 <= boundary < trail.to() <= route.step_times.size
+    and 0 <= boundary < trail.to() <= route.line_end()
     and (boundary < trail.from or start_of(trail, route, boundary) <= time)
 
   next = turns.get(panel + 1) else return has_gone
@@ -223,7 +224,7 @@ pub proof fn logs_agree(
       other[position][panel].trail,
       routes[position],
       turn.took_at,
-      trail_before(log[position + 1], panel),
+      trail_before(log[position + 1], day_start(routes, position + 1), panel),
     )
   }
 }

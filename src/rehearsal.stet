@@ -5,7 +5,7 @@
 import ./brigade { Lineup }
 import ./handshake { Links, Outbox }
 import ./order { Turn, is_found, joins_up, trail_before }
-import ./route { Route, is_route_of, one_yard_is_one_line, share_a_line }
+import ./route { Route, day_start, is_route_of, one_yard_is_one_line, share_a_line, starting_point }
 import ./shift { Place, Shift, is_wired }
 import ./stint { Panel, Trail }
 import ./yard { Positive, Yard }
@@ -51,15 +51,14 @@ spec fn follows_log(
   require 0 <= position < log.size, routes.size == log.size
 
   turns = log[position]
+  last = trail_before(turns, day_start(routes, position), turns.size)
   shift.panels_left == panels - panels_given(shift, turns) and match shift.task {
-    :walk_back(trail) => shift.panels_left >= 0 and trail == trail_before(turns, turns.size)
+    :walk_back(trail) => shift.panels_left >= 0 and trail == last
     :take_over => shift.panels_left >= 1 and position >= 1
     :paint(panel) => shift.panels_left >= 1
       and is_found(log, routes, position, turns.size, panel.steps_done, panel.ready_at)
-    :hand_over(panel, trail) => shift.panels_left >= 1
-      and turns.size >= 1
-      and trail == trail_before(turns, turns.size)
-      and is_left_by(panel, trail)
+    :hand_over(panel, trail) =>
+      shift.panels_left >= 1 and turns.size >= 1 and trail == last and is_left_by(panel, trail)
   }
 }
 
@@ -70,17 +69,19 @@ spec fn is_between(
   ahead: Shift,
   turns_behind: [Turn],
   turns_ahead: [Turn],
+  start_ahead: Size,
 ) -> Bool {
   has_trail = match slot.trail {
     some(trail) => trails_sent(ahead, turns_ahead) == turns_behind.size + 1
-      and trail == trail_before(turns_ahead, turns_behind.size)
+      and trail == trail_before(turns_ahead, start_ahead, turns_behind.size)
     none => trails_sent(ahead, turns_ahead) == turns_behind.size
   }
 
   given = panels_given(behind, turns_behind)
   has_trail and match slot.panel {
     some(panel) => given == panels_taken(ahead, turns_ahead) + 1
-      and is_left_by(panel, trail_before(turns_behind, given))
+      and turns_behind.get(given - 1) is some(turn)
+      and is_left_by(panel, turn.trail)
     none => given == panels_taken(ahead, turns_ahead)
   }
 }
@@ -88,7 +89,7 @@ spec fn is_between(
 // What a painter hands in is what they did.
 spec fn is_honest(shift: Shift, turns: [Turn]) -> Bool {
   stints = shift.timesheet.stints
-  shift.timesheet.left_at == trail_before(turns, turns.size).turned_at
+  shift.timesheet.left_at == (turns.last()?.trail.turned_at else 0)
     and stints.size == (if shift.keeps_stints { turns.size } else { 0 })
     and every panel, stint in stints {
       Turn { took_at, trail } = turns[panel]
@@ -120,7 +121,14 @@ pub type Rehearsal {
   }
   claim every position, shift in @shifts { follows_log(shift, @log, @routes, position, @panels) }
   claim every link, slot in @links.slots {
-    is_between(slot, @shifts[link], @shifts[link + 1], @log[link], @log[link + 1])
+    is_between(
+      slot,
+      @shifts[link],
+      @shifts[link + 1],
+      @log[link],
+      @log[link + 1],
+      day_start(@routes, link + 1),
+    )
   }
 
 pub fn Rehearsal.new(
@@ -141,10 +149,10 @@ pub fn Rehearsal.new(
     lineup,
     panels,
     routes,
-    shifts: List.filled_by(
-      lineup.size,
-      position => Shift.new(Place.new(lineup, position, first_seat), panels, keeps_stints),
-    ),
+    shifts: List.filled_by(lineup.size, position => {
+      place = Place.new(lineup, position, first_seat)
+      Shift.new(place, starting_point(yard, lineup, position), panels, keeps_stints)
+    }),
     log: List.filled(lineup.size, []),
     links: Slots { first_link: first_seat, slots: List.filled_by(lineup.size - 1, _ => Slot {}) },
     outbox: Outbox.new(yard.painters.size),

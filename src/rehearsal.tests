@@ -70,3 +70,12 @@ test "over a whole order, no work is missed or repeated and nobody overtakes" (
     }
   }
 }
+
+test "nobody paints a step of a stage that they aren't trained for" (sketch: Sketch, seed: u8) {
+  shop = sketch.yard()
+  var stages = List<Int>()
+  for index, stage in sketch.stages { stages.grow_by(stage.steps, index) }
+  for coat in rehearse(sketch, seed).coats().flatten() {
+    expect shop.painters[coat.place].pace_for(stages[coat.step]) is not none
+  }
+}

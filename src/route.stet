@@ -103,6 +103,20 @@ pub fn Route.new(yard: Yard, painter: Painter) -> Route {
   Route { first_step, step_times, walk_times }
 }
 
+// Returns the boundary where a painter starts the day. That's the start of their first stage, or
+// beside the painter behind if that's further on.
+pub fn starting_point(yard: Yard, lineup: [Int], position: Size) -> Size {
+  var stage = 0
+  for painter in lineup[..=position] { stage = max(stage, yard.painters[painter].first_stage) }
+  yard.steps_before(stage)
+}
+
+// The same, in terms of the lineup's routes.
+pub spec fn day_start(routes: [Route], position: Int) -> Size {
+  route = routes.get(position) else return 0
+  max(route.first_step, day_start(routes, position - 1))
+}
+
 // Everybody walks the same line, and it takes no less time to walk back from further along it.
 pub spec fn share_a_line(routes: [Route]) -> Bool {
   every route in routes {

@@ -43,14 +43,22 @@ pub type Shift {
   pub readonly place: Place,
   pub readonly panels_left: Int,
   pub readonly keeps_stints: Bool,
-  pub readonly task: Task = :walk_back(Trail {}),
+  pub readonly task: Task,
   pub readonly timesheet: Timesheet,
 }
   claim @timesheet.seat == @place.seat
   claim every method { @place == old @place }
 
-pub fn Shift.new(place: Place, panels: Positive, keeps_stints: Bool) -> Shift {
-  Shift { place, panels_left: panels, keeps_stints, timesheet: Timesheet { seat: place.seat } }
+// The painter's day begins at boundary `start`.
+pub fn Shift.new(place: Place, start: Size, panels: Positive, keeps_stints: Bool) -> Shift {
+  task: Task = :walk_back(Trail.standing_at(start))
+  Shift {
+    place,
+    panels_left: panels,
+    keeps_stints,
+    task,
+    timesheet: Timesheet { seat: place.seat },
+  }
 }
 
 pub fn Shift.is_over(self) -> Bool { @panels_left == 0 }

@@ -11,7 +11,7 @@ pub unique type Panel { pub readonly steps_done: Size, pub readonly ready_at: In
 
 // Returns a blank panel for the first painter, once they've walked back from their last stint.
 pub fn Panel.fetch(route: Route, last: Trail) -> Panel {
-  require last.to() <= route.step_times.size
+  require last.to() <= route.line_end()
 
   // Nothing has been done to it, and it's ready just as they get back to the start.
   claim result.steps_done == 0
@@ -21,9 +21,12 @@ pub fn Panel.fetch(route: Route, last: Trail) -> Panel {
 }
 
 // What a painter did on one panel: the steps from boundary `from`, when each of them ended, and
-// when the painter let go of the panel and turned back. It's all that the painter behind needs to
-// know. The defaults are a painter who's standing at the start when the day begins.
-pub data Trail { from: Size = 0, step_ends: List<Int> = [], turned_at: Int = 0 }
+// when the painter let go of the panel and turned back. They walk no further than `back_to`. It's
+// all that the painter behind needs to know.
+pub data Trail { from: Size = 0, step_ends: List<Int> = [], turned_at: Int = 0, back_to: Size = 0 }
+
+// A painter who's waiting at this boundary when the day begins.
+pub fn Trail.standing_at(boundary: Size) -> Trail { Trail { from: boundary, back_to: boundary } }
 
 pub fn Trail.to(self) -> Int { @from + @step_ends.size }
 
@@ -36,6 +39,7 @@ fn Trail.arrival_at(self, route: Route, boundary: Int) -> Int {
 // Returns none if the painter ahead comes back for the panel first. A tie goes to that painter.
 fn Trail.start_behind(self, route: Route, step: Size, ready_at: Int) -> Int? {
   if step >= @to() { return none }
+  if step < @back_to { return ready_at }
 
   // The panel ahead had left the steps before `from` by the time that it changed hands.
   start = if step < @from { ready_at } else { max(ready_at, @step_ends[step - @from]) }
@@ -81,15 +85,23 @@ pub spec fn stays_behind(own: Trail, route: Route, ahead: Trail) -> Bool {
     and every step in ahead.from..own.to() { start_of(own, route, step) >= end_of(ahead, step) }
 }
 
-// Nor do the two pass each other as the one ahead walks back.
+// Nor do the two pass each other as the one ahead walks back, and the panel is brought at least as
+// far as that one will walk.
 pub spec fn meets(own: Trail, route: Route, ahead: Trail) -> Bool {
-  own.turned_at >= back_at(ahead, route, own.to()) and every step in own.from..own.to() {
-    start_of(own, route, step) < back_at(ahead, route, step + 1)
-  }
+  own.to() >= ahead.back_to
+    and own.turned_at >= back_at(ahead, route, own.to())
+    and every step in own.from..own.to() {
+      step < ahead.back_to or start_of(own, route, step) < back_at(ahead, route, step + 1)
+    }
 }
 
-// Each step starts as soon as it can, the painter stops only where the one ahead bars the way, and
-// the panel changes hands as soon as both of them are there.
+// The painter only has the panel within their own stages, and won't walk back out of them.
+pub spec fn keeps_to_training(own: Trail, route: Route) -> Bool {
+  route.first_step <= own.from and own.to() <= route.end() and own.back_to == route.first_step
+}
+
+// Each step starts as soon as it can, the painter stops only where their training ends or the one
+// ahead bars the way, and the panel changes hands as soon as both of them are there.
 pub spec fn never_idles(own: Trail, route: Route, took_at: Int, ahead: Trail?) -> Bool {
   stopped_at = reached_at(own, took_at, own.to())
   starts_promptly = every step in own.from..own.to() {
@@ -98,7 +110,8 @@ pub spec fn never_idles(own: Trail, route: Route, took_at: Int, ahead: Trail?) -
 
   trail = ahead else return starts_promptly and own.turned_at == stopped_at
   starts_promptly
-    and (own.to() == trail.to()
+    and (own.to() == route.end()
+      or own.to() == trail.to()
       or clear_at(ahead, own.to(), stopped_at) >= back_at(trail, route, own.to() + 1))
     and (own.turned_at == stopped_at or own.turned_at == back_at(trail, route, own.to()))
 }
@@ -106,30 +119,41 @@ pub spec fn never_idles(own: Trail, route: Route, took_at: Int, ahead: Trail?) -
 // All the rules of a stint, for a painter who took the panel at `took_at`.
 pub spec fn is_stint(own: Trail, route: Route, took_at: Int, ahead: Trail?) -> Bool {
   keeps_place = match ahead {
-    some(trail) => trail.to() <= route.step_times.size
+    some(trail) => trail.to() <= route.line_end()
       and stays_behind(own, route, trail)
       and meets(own, route, trail)
-    none => own.to() == route.step_times.size
+    none => own.to() == route.line_end()
   }
 
-  keeps_place and takes_its_time(own, route, took_at) and never_idles(own, route, took_at, ahead)
+  keeps_to_training(own, route)
+    and keeps_place
+    and takes_its_time(own, route, took_at)
+    and never_idles(own, route, took_at, ahead)
+}
+
+// Whether a painter can take on a panel that has got as far as this, and bring it to where it's
+// wanted. In a workable lineup, they always can.
+pub fn can_take_on(steps_done: Int, route: Route, ahead: Trail?) -> Bool {
+  route.first_step <= steps_done <= route.end() and match ahead {
+    some(trail) => steps_done <= trail.from
+      and trail.to() <= route.line_end()
+      and trail.back_to <= min(trail.from, route.end())
+    none => route.end() == route.line_end()
+  }
 }
 
 // Paints until the painter ahead takes the panel over. `ahead` is their trail on the panel before
 // this one. The last painter has nobody ahead, and so finishes the panel.
 pub fn Panel.paint(edit self, route: Route, ahead: Trail?) -> Trail {
-  require @steps_done <= route.step_times.size
-  require if ahead is some(trail) {
-    @steps_done <= trail.from and trail.to() <= route.step_times.size
-  }
+  require can_take_on(@steps_done, route, ahead)
 
   // The stint carries on from just where the panel was, and the panel leaves just where it ends.
   claim result.from == old @steps_done and @steps_done == result.to()
   claim @ready_at == result.turned_at
   claim is_stint(result, route, old @ready_at, ahead)
 
-  var own = Trail { from: @steps_done }, now = @ready_at
-  for step in own.from..route.step_times.size {
+  var own = Trail { from: @steps_done, back_to: route.first_step }, now = @ready_at
+  for step in own.from..route.end() {
     invariant own.from == @steps_done
       and own.to() == step
       and now == reached_at(own, @ready_at, step)

@@ -50,3 +50,19 @@ test "a painter stops where the painter ahead is waiting" {
   ahead = Trail { from: 1, step_ends: [5], turned_at: 500 }
   expect painted(even_route(0), 0, 0, ahead) == Trail { step_ends: [10, 20], turned_at: 500 }
 }
+
+test "a painter holds the panel at the end of their last stage until the one ahead comes" {
+  apprentice = Route { ..even_route(1), step_times: [10] }
+  ahead = Trail { from: 3, step_ends: [50], turned_at: 50 }
+  expect painted(apprentice, 0, 0, ahead) == Trail { step_ends: [10], turned_at: 53 }
+}
+
+test "the panel is brought to a painter who's waiting at the start of their first stage" {
+  ahead = Trail { from: 3, step_ends: [1], turned_at: 1, back_to: 3 }
+  expect painted(even_route(1), 0, 0, ahead) == Trail { step_ends: [10, 20, 30], turned_at: 30 }
+}
+
+test "a trail says how far back its painter will come" {
+  master = Route { ..even_route(1), first_step: 2, step_times: [5, 7] }
+  expect painted(master, 3, 0, none) == Trail { from: 3, step_ends: [7], turned_at: 7, back_to: 2 }
+}

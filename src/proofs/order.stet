@@ -5,7 +5,7 @@ part of order
 proof fn time_moves_on(turn: Turn, route: Route) {
   spec trail = turn.trail
 
-  require trail.to() <= route.step_times.size, takes_its_time(trail, route, turn.took_at)
+  require keeps_to_training(trail, route), takes_its_time(trail, route, turn.took_at)
 
   claim turn.took_at <= trail.turned_at
   claim every step in trail.from..trail.to() {
