@@ -1,5 +1,6 @@
 // Chooses the lineups to try, and reads and writes them as names.
 import ./brigade { Lineup, is_staffed }
+import ./workable { is_workable }
 import ./yard { Painter, Positive, Yard }
 
 pub type BadLineup = unknown(Text) | repeated(Text)
@@ -25,7 +26,7 @@ pub fn names(yard: Yard, lineup: Lineup) -> Text {
   lineup.map(painter => yard.painters[painter].name).join(",")
 }
 
-spec fn is_whole_crew(lineup: [Int], yard: Yard) -> Bool {
+pub spec fn is_whole_crew(lineup: [Int], yard: Yard) -> Bool {
   lineup.size == yard.painters.size and is_staffed(lineup, yard.painters.size)
 }
 
@@ -55,6 +56,72 @@ fn average_pace(yard: Yard, painter: Painter) -> AveragePace {
   }
 
   AveragePace { seconds, units }
+}
+
+// Returns the order with one painter moved to another place, and those between shifted along.
+pub fn moved(yard: Yard, order: Lineup, from: Int, to: Int) -> Lineup {
+  claim if is_whole_crew(order, yard) { is_whole_crew(result, yard) }
+
+  var changed: List<Int> = order, at = from
+  while at != to {
+    invariant changed.size == order.size
+    invariant if is_whole_crew(order, yard) { is_whole_crew(changed, yard) }
+
+    next = if at < to { at + 1 } else { at - 1 }
+    changed.swap(at, next)
+    at = next
+  }
+
+  changed
+}
+
+pub spec fn is_workable_order(lineup: [Int], yard: Yard) -> Bool {
+  is_whole_crew(lineup, yard) and is_workable(lineup, yard)
+}
+
+// Returns `limit` different workable orders of the whole crew, or all of them if there are fewer.
+pub fn workable_orders(yard: Yard, limit: Positive) -> List<Lineup> {
+  claim result.size <= limit
+  claim every lineup in result { is_workable_order(lineup, yard) }
+
+  crew = yard.painters
+  by_last_stage: Lineup =
+    slowest_first(yard).sorted_by(painter => (crew[painter].end_stage(), crew[painter].first_stage))
+  var found = List<Lineup>()
+  complete(yard, by_last_stage, 0, limit, edit found)
+  found
+}
+
+// Adds the workable orders that begin with the first `placed` painters of `order`. The rest of it
+// is sorted by last stage.
+//
+// If the order can be completed with some painter next, then it can with anybody who may come next
+// and whose training ends no later, since that leaves a longer reach for afterward. So a dead end
+// rules out the choices after it too, and the time doesn't depend on how many orders don't work.
+fn complete(yard: Yard, order: Lineup, placed: Size, limit: Int, edit found: List<Lineup>) {
+  proved require is_whole_crew(order, yard), found.size < limit
+  proved require every lineup in found { is_workable_order(lineup, yard) }
+
+  claim found.size <= limit
+  claim every lineup in found { is_workable_order(lineup, yard) }
+
+  if placed == order.size {
+    if workable.find_fault(yard, order) is none { found.push(order) }
+    return
+  }
+
+  // The next painter can't start past the last one's reach, or past all of a later one's stages.
+  crew = yard.painters
+  reach = if placed == 0 { 0 } else { crew[order[placed - 1]].end_stage() }
+  latest_start = min(reach, crew[order[placed]].end_stage() - 1)
+  for next in placed..order.size {
+    invariant found.size < limit and every lineup in found { is_workable_order(lineup, yard) }
+
+    if crew[order[next]].first_stage > latest_start { continue }
+    count_before = found.size
+    complete(yard, moved(yard, order, next, placed), placed + 1, limit, edit found)
+    if found.size == count_before or found.size == limit { return }
+  }
 }
 
 // Returns `tries` different orders of the whole crew, or all of them if there are fewer.

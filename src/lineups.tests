@@ -1,3 +1,6 @@
+import random
+import ./model { Training }
+
 // A yard whose painters are listed slowest first.
 fn crew(size: Int) -> Yard {
   var text = "stage coloring 1"
@@ -53,3 +56,43 @@ test "the candidates are different orders of the whole crew, and as many as can 
 
 expect not has_every_order(crew(2), [[0, 1], [1]])
 expect not has_every_order(crew(30), candidates(crew(30), 40))
+
+expect moved(crew(4), [0, 1, 2, 3], 0, 2) == [1, 2, 0, 3]
+expect moved(crew(4), [0, 1, 2, 3], 3, 1) == [0, 3, 1, 2]
+
+fn check_workable_orders(shop: Yard) {
+  expected = model.workable_orders(shop, slowest_first(shop))
+  expect workable_orders(shop, 720).sorted() == expected.sorted()
+  expect workable_orders(shop, 2).size == min(2, expected.size)
+}
+
+test "the workable orders are found, each once" (training: Training) {
+  check_workable_orders(training.yard())
+}
+
+test "they're found for every crew of four on four stages" {
+  var kinds = List<(Int, Int)>()
+  for last in 0..4 {
+    for first in 0..=last { kinds.push((first, last)) }
+  }
+
+  for a in 0..kinds.size {
+    for b in 0..=a {
+      for c in 0..=b {
+        for d in 0..=c {
+          check_workable_orders(model.trained_crew([kinds[a], kinds[b], kinds[c], kinds[d]]))
+        }
+      }
+    }
+  }
+}
+
+// In the first crew just one painter can do stage c, and in the second nobody can.
+test "a crew of 256 is settled without trying its orders one by one" {
+  var stages = List.filled(127, (0, 0)) + List.filled(127, (3, 3)) + [(0, 2), (0, 1)]
+  random.new(1).shuffle(edit stages)
+  expect workable_orders(model.trained_crew(stages), 3).size == 3
+
+  stuck = List.filled(127, (0, 0)) + List.filled(127, (3, 3)) + [(0, 1), (1, 1)]
+  expect workable_orders(model.trained_crew(stuck), 3).is_empty()
+}

@@ -92,6 +92,22 @@ pub fn is_workable(yard: Yard, lineup: [Int]) -> Bool {
   true
 }
 
+// Goes through every order: `first`, those that are one swap of neighbors from it, two, and so on.
+pub fn workable_orders(yard: Yard, first: [Int]) -> List<List<Int>> {
+  var orders: List<List<Int>> = [first], seen = Set.of(orders), next = 0
+  while next < orders.size {
+    for place in 1..first.size {
+      var swapped = copy orders[next]
+      swapped.swap(place - 1, place)
+      if seen.add(swapped) { orders.push(swapped) }
+    }
+
+    next += 1
+  }
+
+  orders.filter(order => is_workable(yard, order))
+}
+
 data Step { stage: Int, units: Int }
 type Activity = standing | painting | walking
 
