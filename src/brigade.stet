@@ -207,6 +207,9 @@ fn run_painter(yard: Yard, painter: Int, lineups: [Lineup], panels: Positive, ke
       and timesheet == signed
   }
 
+  // The route comes first, since that's what finds out if the line is too long for memory.
+  if not lineups.any(lineup => lineup.has(painter)) { return }
+  route = Route.new(yard, yard.painters[painter])
   crew_size = yard.painters.size
   var shifts = List<Shift>()
   for index, lineup in lineups {
@@ -217,8 +220,6 @@ fn run_painter(yard: Yard, painter: Int, lineups: [Lineup], panels: Positive, ke
     shifts.push(Shift.new(place, starting_point(yard, lineup, position), panels, keeps_stints))
   }
 
-  if shifts.is_empty() { return }
-  route = Route.new(yard, yard.painters[painter])
   handshake.poll_until(painter, crew_size, (edit outbox) => {
     // Each shift goes on until it's over, or has to wait for a neighbor's message.
     for edit shift in shifts {

@@ -7,12 +7,20 @@ import ./yard { Positive, Yard }
 
 const bar_width = 16
 
-pub fn introduction(yard: Yard, ranking: Ranking, panels: Positive) -> Text {
+// `is_exhaustive` says that the only orders to be skipped were unworkable.
+pub fn introduction(yard: Yard, ranking: Ranking, panels: Positive, is_exhaustive: Bool) -> Text {
   tried = ranking.scores.map(score => score.lineup)
-  extent = if lineups.has_every_order(yard, tried) { "That's" } else { "That isn't" }
+  extent = if lineups.has_every_order(yard, tried) {
+    "That's every order of the crew."
+  } else if is_exhaustive {
+    "That's every order of the crew that's workable."
+  } else {
+    "That isn't every order of the crew."
+  }
+
   """
     An order of {panels.with_noun("panel", "panels")}, with {yard.units().with_noun("unit", "units")} of work on each.
-    Tried {tried.size.with_noun("lineup", "lineups")}. {extent} every order of the crew.
+    Tried {tried.size.with_noun("lineup", "lineups")}. {extent}
 
     """
 }

@@ -7,8 +7,16 @@ fn sample() -> Ranking {
   )
 }
 
-expect introduction(shop, sample(), 1)
+expect introduction(shop, sample(), 1, is_exhaustive: each(false, true))
   == "An order of 1 panel, with 6 units of work on each.\nTried 6 lineups. That's every order of the crew.\n"
+
+test "the introduction says whether the orders that were skipped were all unworkable" {
+  one = Ranking.new([[0, 1, 2]], [60])
+  expect introduction(shop, one, 1, is_exhaustive: true)
+    .ends_with("Tried 1 lineup. That's every order of the crew that's workable.\n")
+  expect introduction(shop, one, 1, is_exhaustive: false)
+    .ends_with("Tried 1 lineup. That isn't every order of the crew.\n")
+}
 
 test "the chart has the best, the worst and slowest first, and marks the gaps" {
   expect output_chart(shop, sample(), 10, 1) == """

@@ -124,41 +124,46 @@ fn complete(yard: Yard, order: Lineup, placed: Size, limit: Int, edit found: Lis
   }
 }
 
-// Returns `tries` different orders of the whole crew, or all of them if there are fewer.
-//
-// Slowest first is the order that balances itself, so the best is usually near it. This starts
-// there, and goes on to those that are one swap of neighbors away, then two, and so on. The last
-// try is kept for the opposite order, as a contrast.
-pub fn candidates(yard: Yard, tries: Positive) -> List<Lineup> {
-  claim 1 <= result.size <= tries
-  claim every lineup in result { is_whole_crew(lineup, yard) }
+// Returns every workable order of the whole crew. Slowest first is the order that balances itself,
+// so this starts there, and goes on to those that are one swap of neighbors away, then two, and so
+// on. The sequence matters because the first that was tried wins a tie.
+pub fn every_workable_order(yard: Yard, tries: Positive) -> List<Lineup> {
+  require can_try_every_order(yard, tries)
 
-  first = slowest_first(yard)
-  var found: List<Lineup> = [first], seen = Set.of([first]), next = 0
-  while next < found.size and found.size < tries {
-    invariant every lineup in found { is_whole_crew(lineup, yard) }
+  claim result.size <= tries
+  claim every lineup in result { is_workable_order(lineup, yard) }
 
-    for place in 1..first.size {
-      var swapped: List<Int> = found[next]
-      swapped.swap(place - 1, place)
-      prove is_whole_crew(swapped, yard)
-      if found.size < tries and seen.add(swapped) { found.push(swapped) }
-    }
+  var slowness_ranks = List.filled(yard.painters.size, 0)
+  for rank, painter in slowest_first(yard) { slowness_ranks[painter] = rank }
+  workable_orders(yard, tries).sorted_by(order => place_in_sequence(order, slowness_ranks))
+}
 
-    next += 1
+// Counts the swaps of neighbors that lead from slowest first to this order. Of orders that take as
+// many, the first is the one in which the slowest painters have been moved furthest back.
+fn place_in_sequence(order: Lineup, slowness_ranks: [Int]) -> (Int, Int) {
+  var places = List.filled(order.size, 0), swaps = 0, tie_break = 0
+  for place, painter in order { places[slowness_ranks[painter]] = place }
+  for rank, place in places {
+    slower_ahead = places[..rank].count(other => other > place)
+    swaps += slower_ahead
+    tie_break = tie_break * (rank + 1) - slower_ahead
   }
 
-  opposite: Lineup = first.reversed()
-  if found.size >= 2 and not seen.has(opposite) { found[found.size - 1] = opposite }
-  found
+  (swaps, tie_break)
+}
+
+// It counts every order, workable or not, and is none if there are more than an Int holds.
+fn order_count(yard: Yard) -> Int? {
+  var count = 1
+  for size in 1..=yard.painters.size { count = try count.checked_mul(size) }
+  count
+}
+
+pub fn can_try_every_order(yard: Yard, tries: Positive) -> Bool {
+  order_count(yard) is some(count) and count <= tries
 }
 
 // Returns whether these lineups, which are all different, include every order of the whole crew.
 pub fn has_every_order(yard: Yard, lineups: [Lineup]) -> Bool {
-  var order_count = 1
-  for size in 1..=yard.painters.size {
-    order_count = order_count.checked_mul(size) else return false
-  }
-
-  lineups.count(lineup => lineup.size == yard.painters.size) == order_count
+  order_count(yard) == lineups.count(lineup => lineup.size == yard.painters.size)
 }

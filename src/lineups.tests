@@ -39,23 +39,29 @@ test "the smallest difference in pace counts, however large the paces" {
   expect slowest_first(shop) == [1, 0]
 }
 
-expect candidates(crew(3), 1) == [[0, 1, 2]]
-expect candidates(crew(3), 2) == [[0, 1, 2], [2, 1, 0]]
+expect every_workable_order(crew(4), 24)[..4]
+  == [[0, 1, 2, 3], [1, 0, 2, 3], [0, 2, 1, 3], [0, 1, 3, 2]]
 
-expect candidates(crew(4), 5)
-  == [[0, 1, 2, 3], [1, 0, 2, 3], [0, 2, 1, 3], [0, 1, 3, 2], [3, 2, 1, 0]]
-
-test "the candidates are different orders of the whole crew, and as many as can be tried" {
-  (size, order_count) = each((1, 1), (2, 2), (3, 6), (4, 24), (5, 120))
+test "every order is tried if the tries allow, each once" {
+  (size, count) = each((1, 1), (2, 2), (3, 6), (4, 24), (5, 120), (6, 720))
   tries = each(1, 2, 5, 23, 24, 25, 119, 120, Int.max_value())
-  found = candidates(crew(size), tries)
-  expect found.size == min(tries, order_count) and Set.of(found).size == found.size
-  expect found.all(lineup => lineup.sorted() == List.filled_by(size, index => index))
-  expect has_every_order(crew(size), found) == (tries >= order_count)
+  expect can_try_every_order(crew(size), tries) == (tries >= count)
+  if tries < count { return }
+
+  found = every_workable_order(crew(size), tries)
+  expect found.size == count and has_every_order(crew(size), found)
+  expect found == model.workable_orders(crew(size), slowest_first(crew(size)))
 }
 
+test "skipping the unworkable orders leaves the others in the same sequence" (training: Training) {
+  shop = training.yard()
+  expect every_workable_order(shop, 720) == model.workable_orders(shop, slowest_first(shop))
+}
+
+expect can_try_every_order(crew(20), Int.max_value())
+expect not can_try_every_order(crew(21), Int.max_value())
 expect not has_every_order(crew(2), [[0, 1], [1]])
-expect not has_every_order(crew(30), candidates(crew(30), 40))
+expect not has_every_order(crew(30), workable_orders(crew(30), 40))
 
 expect moved(crew(4), [0, 1, 2, 3], 0, 2) == [1, 2, 0, 3]
 expect moved(crew(4), [0, 1, 2, 3], 3, 1) == [0, 3, 1, 2]

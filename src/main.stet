@@ -6,6 +6,8 @@ import ./chart
 import ./comparison
 import ./lineups { BadLineup }
 import ./ranking { Ranking, Score }
+import ./search
+import ./workable { is_workable }
 import ./yard { Invalid, Positive, Yard }
 
 const standard_yard: Str = embed "../yards/standard.txt"
@@ -42,14 +44,25 @@ fn report_bad_lineup(bad: BadLineup) -> u8 {
   }
 }
 
+type Plan = as_given | every_order | search
+
+fn plan_for(yard: Yard, options: Options) -> Plan {
+  if not options.lineup.is_empty() { return :as_given }
+  if lineups.can_try_every_order(yard, options.tries) { :every_order } else { :search }
+}
+
+// Returns the lineups to measure first. There are none if no order of the crew is workable.
 fn choose_lineups(yard: Yard, options: Options) -> List<Lineup> {
   claim if succeeds {
-    result.size >= 1 and every lineup in result { is_staffed(lineup, yard.painters.size) }
+    every lineup in result { is_workable(lineup, yard) }
   }
 
-  // Without --lineup it's the candidates, and with it, just the lineups that were asked for.
-  claim if options.lineup.is_empty() {
-    succeeds and result == lineups.candidates(yard, options.tries)
+  // Without --lineup it's every workable order or a search's opening, and with it, just the lineups
+  // that were asked for.
+  claim match plan_for(yard, options) {
+    :as_given => fails or result.size >= 1
+    :every_order => succeeds and result == lineups.every_workable_order(yard, options.tries)
+    :search => succeeds and result == search.opening(yard, options.tries)
   }
 
   claim if succeeds {
@@ -62,10 +75,15 @@ fn choose_lineups(yard: Yard, options: Options) -> List<Lineup> {
     }
   }
 
-  if options.lineup.is_empty() { return lineups.candidates(yard, options.tries) }
-  var chosen = List<Lineup>()
-  for names in options.lineup { chosen.push_unique(lineups.parse(yard, names)) }
-  chosen
+  match plan_for(yard, options) {
+    :as_given => {
+      var chosen = List<Lineup>()
+      for names in options.lineup { chosen.push_unique(lineups.parse(yard, names)) }
+      chosen
+    }
+    :every_order => lineups.every_workable_order(yard, options.tries)
+    :search => search.opening(yard, options.tries)
+  }
 }
 
 // Keeping every lineup's stints would take a lot of memory, so one that's charted is run again.
@@ -87,30 +105,29 @@ fn close_up(title: Str, yard: Yard, score: Score, options: Options) -> Text {
 }
 
 fn compare(yard: Yard, options: Options) -> u8 {
-  // Every lineup that was chosen is measured on the whole order, and ranked by that time.
-  claim before brigade.measure(in_yard, measured, panels) {
+  // Every lineup that was chosen is measured on the whole order, and only a search adds others.
+  claim before search.run(in_yard, first, tries, panels) {
     in_yard == yard
       and panels == options.panels
       and last choose_lineups returned chosen
-      and measured == chosen
+      and first == chosen
+      and tries == (if plan_for(yard, options) is :search { options.tries } else { chosen.size })
   }
 
-  claim before Ranking.new(ranked, times) {
-    last brigade.measure(_, measured, _) returned found and ranked == measured and times == found
-  }
+  claim search.run.calls.size <= 1
 
   // The recommendation is made from that ranking, and so is the close-up under that title.
   claim before comparison.recommendation(in_yard, shown, panels) {
     in_yard == yard
       and panels == options.panels
-      and last Ranking.new returned ranked
+      and last search.run returned ranked
       and shown == ranked
   }
 
   claim before close_up(title, in_yard, score, _) {
     in_yard == yard
       and if title == "RECOMMENDED" {
-        last Ranking.new returned ranked and score == ranked.recommended()
+        last search.run returned ranked and score == ranked.recommended()
       }
   }
 
@@ -120,10 +137,19 @@ fn compare(yard: Yard, options: Options) -> u8 {
     return io.report(1, "paintline: the order could take more seconds than the clock can count")
   }
 
-  tried = choose_lineups(yard, options) catch bad { return report_bad_lineup(bad) }
-  ranked = Ranking.new(tried, brigade.measure(yard, tried, options.panels))
+  first = choose_lineups(yard, options) catch bad { return report_bad_lineup(bad) }
+  if first.is_empty() {
+    return io.report(
+      1,
+      "paintline: no order of the whole crew is workable, so try leaving someone out with --lineup",
+    )
+  }
+
+  plan = plan_for(yard, options)
+  tries = if plan is :search { options.tries } else { first.size }
+  ranked = search.run(yard, first, tries, options.panels)
   var sections: List<Text> = [
-    comparison.introduction(yard, ranked, options.panels),
+    comparison.introduction(yard, ranked, options.panels, is_exhaustive: plan is :every_order),
     comparison.output_chart(yard, ranked, options.panels, options.top),
     comparison.recommendation(yard, ranked, options.panels),
     chart.key,

@@ -110,7 +110,7 @@ test "the best lineup is found, even if it isn't in the first batch" with scenar
     painter p5 15 15 15 15 15 1
     """
   shop = Yard.parse(text)
-  tried = lineups.candidates(shop, 720)
+  tried = lineups.every_workable_order(shop, 720)
   times = tried.map(lineup => model.run(shop, lineup, 12)[5][11].gave_at)
   best = times.find_min_by(seconds => seconds) else panic("some were tried")
   expect best >= 512

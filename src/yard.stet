@@ -30,7 +30,7 @@ pub fn Yard.units(self) -> Int { @stages.sum(stage => Int(stage.units)) }
 
 pub fn Yard.step_count(self) -> Int { @steps_before(@stages.size) }
 
-pub fn Yard.steps_before(self, end: Int) -> Size {
+pub fn Yard.steps_before(self, end: Int) -> Int {
   @stages[..end].sum(stage => stage.units / stage.step_units)
 }
 
