@@ -1,13 +1,13 @@
 // Chooses the lineups to try, and reads and writes them as names.
 import ./brigade { Lineup, is_staffed }
-import ./workable { is_workable }
+import ./workable { Fault, is_workable }
 import ./yard { Painter, Positive, Yard }
 
-pub type BadLineup = unknown(Text) | repeated(Text)
+pub type BadLineup = unknown(Text) | repeated(Text) | unworkable(Lineup, Fault)
 
 // Reads names with commas between them, such as "Bilal,Asha". Painters may be left out.
 pub fn parse(yard: Yard, text: Str) -> Lineup {
-  claim if succeeds { is_staffed(result, yard.painters.size) }
+  claim if succeeds { is_workable(result, yard) }
 
   var lineup = List<Int>()
   for part in text.split(',') {
@@ -19,6 +19,7 @@ pub fn parse(yard: Yard, text: Str) -> Lineup {
   }
 
   proof pigeonhole_in_range(lineup, painter => painter, 0, yard.painters.size)
+  if workable.find_fault(yard, lineup) is some(fault) { fail BadLineup.unworkable(lineup, fault) }
   lineup
 }
 

@@ -1,5 +1,6 @@
 import cli
 import io
+import system
 import ./balance
 import ./brigade { Lineup, is_staffed }
 import ./chart
@@ -8,7 +9,7 @@ import ./lineups { BadLineup }
 import ./ranking { Ranking, Score }
 import ./search
 import ./workable { is_workable }
-import ./yard { Invalid, Positive, Yard }
+import ./yard { Invalid, NobodyTrained, Positive, Yard }
 
 const standard_yard: Str = embed "../yards/standard.txt"
 
@@ -37,10 +38,14 @@ fn report_invalid(invalid: Invalid) -> u8 {
   io.report(1, "paintline: line {number}: {invalid.problem.message}")
 }
 
-fn report_bad_lineup(bad: BadLineup) -> u8 {
+fn report_bad_lineup(yard: Yard, bad: BadLineup) -> u8 {
   match bad {
     :unknown(name) => io.report(2, "paintline: --lineup: the yard has no painter named {name}")
     :repeated(name) => io.report(2, "paintline: --lineup: {name} can't be in two places")
+    :unworkable(lineup, fault) => {
+      message = "{lineups.names(yard, lineup)} isn't workable: {fault.describe(yard)}"
+      io.report(2, "paintline: --lineup: {system.unquoted_line(message)}")
+    }
   }
 }
 
@@ -137,7 +142,7 @@ fn compare(yard: Yard, options: Options) -> u8 {
     return io.report(1, "paintline: the order could take more seconds than the clock can count")
   }
 
-  first = choose_lineups(yard, options) catch bad { return report_bad_lineup(bad) }
+  first = choose_lineups(yard, options) catch bad { return report_bad_lineup(yard, bad) }
   if first.is_empty() {
     return io.report(
       1,
@@ -169,6 +174,7 @@ fn main() -> u8 {
   loaded = read_yard(options.yard) catch e {
     return match e {
       Invalid(invalid) => report_invalid(invalid)
+      NobodyTrained(gap) => io.report(1, "paintline: nobody is trained for {gap.stage}")
       io.Error(reason) => io.report(2, "paintline: {reason}")
     }
   }

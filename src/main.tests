@@ -124,3 +124,44 @@ test "the best lineup is found, even if it isn't in the first batch" with scenar
     )
   })
 }
+
+const standard_stages = """
+  stage priming 8 in steps of 4
+  stage outlining 14
+  stage coloring 26
+  stage lacquering 12 in steps of 4
+
+  """
+
+test "says what's wrong with a crew's training" with scenarios {
+  with_tool(() => {
+    write_file("broken", "{standard_stages}painter Asha 54\npainter Imran 60 - - 70\n")
+    expect run_command("broken")
+      == refused(1, "line 6: a painter can't have a `-` between two numbers")
+
+    write_file("short", "{standard_stages}painter Asha 54 54 54 -\npainter Imran 60 80 - -\n")
+    expect run_command("short") == refused(1, "nobody is trained for lacquering")
+  })
+}
+
+test "an unworkable lineup is refused, even after a workable one" with scenarios {
+  crew = "painter Asha 54\npainter Bilal 90\npainter Imran 60 - - -\npainter Lata - - 50 50\n"
+  with_tool(() => {
+    write_file("yard", standard_stages + crew)
+    expect run_command("yard --lineup Imran,Asha --lineup Asha,Lata,Bilal,Imran") == refused(
+      2,
+      "--lineup: Asha,Lata,Bilal,Imran isn't workable: Imran is last, but isn't trained for lacquering",
+    )
+  })
+}
+
+test "if no order of the whole crew is workable, someone can be left out" with scenarios {
+  with_tool(() => {
+    write_file("yard", "{standard_stages}painter Asha 54\npainter Omar - 30 - -\n")
+    expect run_command("yard {each("", "--tries 1")}") == refused(
+      1,
+      "no order of the whole crew is workable, so try leaving someone out with --lineup",
+    )
+    expect run_command("yard --lineup Asha").exit_code == 0
+  })
+}

@@ -38,6 +38,8 @@ pub table Problem   | message: LogLine {
   unknown_line      | "expected a line that starts with stage, painter or walk"
   bad_stage         | "expected `stage NAME UNITS` or `stage NAME UNITS in steps of UNITS`"
   bad_painter       | "expected `painter NAME SECONDS`, with one number or one for each stage"
+  no_training       | "a painter needs a number for at least one stage"
+  broken_training   | "a painter can't have a `-` between two numbers"
   bad_walk          | "expected `walk SECONDS`, with a whole number that's 0 or more"
   bad_number        | "expected a whole number from 1 to 2^63 - 1"
   bad_name          | "a name can't have a comma or a control character"
@@ -51,10 +53,13 @@ pub table Problem   | message: LogLine {
 
 pub data Invalid { problem: Problem, line_number: Int? = none }
 
+pub data NobodyTrained { stage: Text }
+
 // The lines that have been read so far. Painters can come before stages, so their paces are only
-// matched to the stages at the end.
+// matched to the stages at the end. Until then, `entry_count` is how many numbers and dashes they
+// had.
 type Draft { stages: List<Stage> = [], painters: List<ListedPainter> = [], walk: Seconds? = none }
-data ListedPainter { name: Text, paces: List<Positive>, line_number: Int }
+data ListedPainter { painter: Painter, entry_count: Int, line_number: Int }
 
 pub fn Yard.parse(text: Str) -> Yard {
   var draft = Draft {}
@@ -77,10 +82,10 @@ fn Draft.add(edit self, words: [Str], line_number: Int) {
       @stages.push(parse_stage(name, units, step_units))
     ["stage", ..] => fail Problem.bad_stage
     ["painter", name, _, ..] => {
-      if @painters.any(painter => painter.name == name) { fail Problem.same_name }
+      if @painters.any(listed => listed.painter.name == name) { fail Problem.same_name }
       if @painters.size == max_painters { fail Problem.too_many_painters }
-      paces = words[2..].map(word => parse_positive(word))
-      @painters.push(ListedPainter { name: parse_name(name), paces, line_number })
+      painter = parse_painter(name, words[2..])
+      @painters.push(ListedPainter { painter, entry_count: words.size - 2, line_number })
     }
     ["painter", ..] => fail Problem.bad_painter
     ["walk", seconds] => {
@@ -98,19 +103,37 @@ fn Draft.finish(self) -> Yard {
   if @stages.is_empty() { fail Invalid { problem: :no_stages } }
   if @painters.is_empty() { fail Invalid { problem: :no_painters } }
   painters = @painters.map(listed => listed.for_stages(@stages.size))
+  for index, stage in @stages {
+    if painters.all(painter => painter.pace_for(index) is none) {
+      fail NobodyTrained { stage: stage.name }
+    }
+  }
+
   Yard { stages: @stages, painters, walk: @walk else 0 }
 }
 
 fn ListedPainter.for_stages(self, stage_count: Size) -> Painter {
-  if @paces is [pace] {
-    return Painter { name: @name, paces: List.filled(stage_count, pace) }
+  if @entry_count == 1 {
+    return Painter { name: @painter.name, paces: List.filled(stage_count, @painter.paces[0]) }
   }
 
-  if @paces.size != stage_count {
+  if @entry_count != stage_count {
     fail Invalid { problem: :bad_painter, line_number: @line_number }
   }
 
-  Painter { name: @name, paces: @paces }
+  @painter
+}
+
+// Each entry is a pace, or `-` for a stage that the painter isn't trained for.
+fn parse_painter(name: Str, entries: [Str]) -> Painter {
+  first = entries.find_where(entry => entry != "-") else fail Problem.no_training
+  last = entries.find_last_where(entry => entry != "-") else fail Problem.no_training
+  paces = entries[first..=last].map(entry => {
+    if entry == "-" { fail Problem.broken_training }
+    parse_positive(entry)
+  })
+
+  Painter { name: parse_name(name), first_stage: first, paces }
 }
 
 fn parse_stage(name: Str, units_word: Str, step_word: Str) -> Stage {

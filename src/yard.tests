@@ -1,5 +1,5 @@
 fn refusal(text: Str) -> Invalid? {
-  _ = Yard.parse(text) catch invalid { return invalid }
+  _ = Yard.parse(text) catch Invalid(invalid) { return invalid }
   none
 }
 
@@ -26,6 +26,22 @@ test "reads every kind of line, in any order" {
   }
 }
 
+test "a dash is a stage that the painter isn't trained for" {
+  text = "stage a 1\nstage b 1\nstage c 1\npainter x 4 5 -\npainter y - 6 -\npainter z - - 7"
+  expect Yard.parse(text).painters == [
+    Painter { name: "x", paces: [4, 5] },
+    Painter { name: "y", first_stage: 1, paces: [6] },
+    Painter { name: "z", first_stage: 2, paces: [7] },
+  ]
+}
+
+test "a stage that nobody is trained for is named" {
+  (paces, stage) = each(("- 1 1", "a"), ("1 1 -", "c"), ("1 - -\npainter y - - 1", "b"))
+  expect Yard.parse("stage a 1\nstage b 1\nstage c 1\npainter x {paces}") fails NobodyTrained {
+    stage,
+  }
+}
+
 test "walking back takes no time unless the yard says so" {
   expect Yard.parse("stage a 1\npainter b 1").walk == 0
 }
@@ -49,6 +65,12 @@ test "a wrong line is refused, with its number" {
     ("painter Bilal 1.5", Problem.bad_number),
     ("painter Bilal -1", Problem.bad_number),
     ("painter Bilal 9223372036854775808", Problem.bad_number),
+    ("painter Bilal -", Problem.no_training),
+    ("painter Bilal - -", Problem.no_training),
+    ("painter Bilal 1 - 1", Problem.broken_training),
+    ("painter Bilal 1 -", Problem.bad_painter),
+    ("painter Bilal - 1", Problem.bad_painter),
+    ("painter Bilal --", Problem.bad_number),
     ("painter Bilal,Jr 1", Problem.bad_name),
     ("painter Asha 1", Problem.same_name),
     ("walk", Problem.bad_walk),
