@@ -40,8 +40,9 @@
   way, the report says "That isn't every order of the crew."
   - It opens with slowest first and its reverse, where they're workable, and then an order that's
     workable if any is: each place goes to whoever can take it and whose training ends soonest.
-  - It goes on in rounds of 48 lineups, or an eighth of all so far if that's more. Each is one of the
-    16 best so far, with one painter moved or two swapped. These are drawn from a fixed seed.
+  - It goes on in rounds of 48 lineups, or one for each painter, or an eighth of all so far,
+    whichever is most. Each is one of the 16 best so far, with one painter moved or two swapped. These
+    are drawn from a fixed seed.
   - While the draws give orders that are unworkable or already tried, it draws on more than 16. If
     they still don't fill the round, other workable orders do.
 - Of lineups that tie, the first that was tried is recommended.

@@ -6,9 +6,6 @@ import ./ranking { Ranking }
 import ./workable { is_workable }
 import ./yard { Positive, Yard }
 
-// Smaller rounds would learn sooner, but a thread that has fewer lineups has to sleep more often.
-const smallest_round = 48
-
 // One swap can change the output a lot, so varying just the best lineup soon gets stuck.
 const parent_count = 16
 
@@ -40,11 +37,17 @@ pub fn run(yard: Yard, first: [Lineup], tries: Int, panels: Positive) -> Ranking
   loop {
     ranked = Ranking.new(tried, times)
     if tried.size >= tries { return ranked }
-    round = next_round(yard, ranked, min(max(smallest_round, tried.size / 8), tries - tried.size))
+    round = next_round(yard, ranked, min(round_size(yard, tried.size), tries - tried.size))
     if round.is_empty() { return ranked }
     times.append(brigade.measure(yard, round, panels))
     tried.append(round)
   }
+}
+
+// Small rounds learn sooner. But a thread that has fewer lineups sleeps more often, which is slow
+// in a large crew, and each round ranks all that came before, which is slow in a long search.
+fn round_size(yard: Yard, tried_count: Size) -> Positive {
+  max(48, max(yard.painters.size, tried_count / 8))
 }
 
 // Returns `size` workable orders that aren't in the ranking, or all of them if there are fewer.

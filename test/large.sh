@@ -11,6 +11,20 @@ set -e
 "$PROGRAM" crew --tries 20 --panels 50 | diff first -
 grep -q '^Tried 20 lineups' first
 
+# A search of the largest crew, in which neither slowest first nor its reverse is workable.
+{
+  printf 'stage priming 8 in steps of 4\nstage coloring 40\nstage lacquering 12 in steps of 4\n'
+  for number in $(seq 64); do
+    echo "painter primer$number $((25 + number)) - -"
+    echo "painter second$number $((25 + number)) 60 -"
+    echo "painter whole$number $((45 + number))"
+    echo "painter master$number - - $((25 + number))"
+  done
+} > crew
+timeout 60 "$PROGRAM" crew --panels 20 > first
+STET_CORES=2 timeout 60 "$PROGRAM" crew --panels 20 | diff first -
+grep -q "^Tried 720 lineups. That isn't every order of the crew.$" first
+
 # Slowest first, each painter's share settles in proportion to their speed.
 printf 'stage coloring 600000\npainter a 6\npainter b 3\npainter c 2\n' > line
 "$PROGRAM" line --lineup a,b,c --panels 100 > report
