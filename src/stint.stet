@@ -39,11 +39,10 @@ fn Trail.arrival_at(self, route: Route, boundary: Int) -> Int {
 // Returns none if the painter ahead comes back for the panel first. A tie goes to that painter.
 fn Trail.start_behind(self, route: Route, step: Size, ready_at: Int) -> Int? {
   if step >= @to() { return none }
-  if step < @back_to { return ready_at }
 
   // The panel ahead had left the steps before `from` by the time that it changed hands.
   start = if step < @from { ready_at } else { max(ready_at, @step_ends[step - @from]) }
-  if start < @arrival_at(route, step + 1) { start } else { none }
+  if start < @arrival_at(route, step + 1) or step < @back_to { start } else { none }
 }
 
 pub spec fn end_of(trail: Trail, step: Int) -> Int { trail.step_ends[step - trail.from] }
