@@ -8,8 +8,9 @@ part seating
 
 import cores
 import ./handshake { Links, Neighbor, Outbox }
-import ./route { Route, is_route_of, starting_point }
+import ./route { Route, is_route_of, starting_point, starting_stage, steps_in }
 import ./shift { Place, Shift, is_wired, Stint, Timesheet }
+import ./workable { is_workable }
 import ./yard { Positive, Yard }
 
 // A painter's thread works in many lineups at once. While it waits for a neighbor in one it gets on
@@ -85,7 +86,7 @@ spec fn was_timed(yard: Yard, lineup: Lineup, panels: Int, seconds: Int) -> Bool
 // Returns how long each lineup takes to deliver the order.
 pub fn measure(yard: Yard, lineups: [Lineup], panels: Positive) -> List<Int> {
   require fits_on_clock(yard, panels)
-  proved require every lineup in lineups { is_staffed(lineup, yard.painters.size) }
+  proved require every lineup in lineups { is_workable(lineup, yard) }
 
   // Every lineup is run, and gets its own time.
   claim result.size == lineups.size
@@ -105,7 +106,7 @@ pub fn measure(yard: Yard, lineups: [Lineup], panels: Positive) -> List<Int> {
 // Returns every stint of a lineup, by place and then by panel.
 pub fn trace(yard: Yard, lineup: Lineup, panels: Positive) -> List<List<Stint>> {
   require fits_on_clock(yard, panels)
-  proved require is_staffed(lineup, yard.painters.size)
+  proved require is_workable(lineup, yard)
 
   run_together(yard, [lineup], panels, keeps_stints: true)[0].map(timesheet => timesheet.stints)
 }
@@ -118,7 +119,7 @@ fn run_together(
   panels: Positive,
   keeps_stints: Bool,
 ) -> List<List<Timesheet>> {
-  proved require every lineup in lineups { is_staffed(lineup, yard.painters.size) }
+  proved require every lineup in lineups { is_workable(lineup, yard) }
 
   // Each lineup gets the timesheets from its own seats, just as they were collected.
   claim result.size == lineups.size
@@ -184,8 +185,8 @@ fn run_painter(yard: Yard, painter: Int, lineups: [Lineup], panels: Positive, ke
 
   // The thread sets up and runs each shift just as a Rehearsal does, so what's proved there holds
   // here.
-  claim before Shift.new(place, _, order_size, _) {
-    order_size == panels and is_as_rehearsed(place, seating)
+  claim before Shift.new(place, start, order_size, _) {
+    order_size == panels and is_as_rehearsed(place, start, seating, yard)
   }
 
   claim before Shift.do_task(_, route, _) {

@@ -2,7 +2,7 @@ import cli
 import io
 import system
 import ./balance
-import ./brigade { Lineup, is_staffed }
+import ./brigade { Lineup }
 import ./chart
 import ./comparison
 import ./lineups { BadLineup }
@@ -93,7 +93,7 @@ fn choose_lineups(yard: Yard, options: Options) -> List<Lineup> {
 
 // Keeping every lineup's stints would take a lot of memory, so one that's charted is run again.
 fn close_up(title: Str, yard: Yard, score: Score, options: Options) -> Text {
-  proved require is_staffed(score.lineup, yard.painters.size)
+  proved require is_workable(score.lineup, yard)
 
   stints = brigade.trace(yard, score.lineup, options.panels)
   if stints[stints.size - 1][options.panels - 1].gave_at != score.seconds {

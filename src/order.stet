@@ -2,10 +2,12 @@
 // with every panel so far, by position in the lineup and then by panel.
 part proofs/order
 
-import ./route { Route, day_start, share_a_line }
+import ./route { Route, can_work, day_start, is_route_of, share_a_line, steps_of }
 import ./stint {
-  Trail, back_at, end_of, is_stint, keeps_to_training, reached_at, start_of, takes_its_time,
+  Trail, back_at, can_take_on, end_of, is_stint, keeps_to_training, reached_at, start_of,
+  takes_its_time,
 }
+import ./yard { Painter, Yard }
 
 // One painter's turn with one panel.
 pub data Turn { took_at: Int, trail: Trail }
@@ -66,6 +68,45 @@ spec fn has_turn(log: [List<Turn>], position: Int, panel: Int) -> Bool {
 spec fn did(log: [List<Turn>], position: Int, panel: Int, step: Int) -> Bool {
   has_turn(log, position, panel)
     and log[position][panel].trail.from <= step < log[position][panel].trail.to()
+}
+
+// Rule 7: a painter only does the steps of stages that they have a pace for.
+pub proof fn nobody_paints_untrained(
+  log: [List<Turn>],
+  routes: [Route],
+  yard: Yard,
+  painter: Painter,
+  position: Int,
+  panel: Int,
+  step: Int,
+) {
+  require joins_up(log, routes), did(log, position, panel, step)
+  require is_route_of(routes[position], yard, painter)
+
+  claim steps_of(yard.stages).get(step) is some(painted)
+    and painter.first_stage <= painted.stage < painter.first_stage + painter.paces.size
+}
+
+// Rule 8: in a workable lineup, nobody is handed a panel that they can't take on.
+pub proof fn every_panel_can_be_taken_on(
+  log: [List<Turn>],
+  routes: [Route],
+  position: Int,
+  boundary: Int,
+  time: Int,
+) {
+  require joins_up(log, routes), share_a_line(routes), can_work(routes), 0 <= position < log.size
+
+  spec panel = log[position].size
+
+  require is_found(log, routes, position, panel, boundary, time)
+
+  claim if position == log.size - 1 {
+    can_take_on(boundary, routes[position], none)
+  } else if panel <= log[position + 1].size {
+    ahead = trail_before(log[position + 1], day_start(routes, position + 1), panel)
+    can_take_on(boundary, routes[position], ahead)
+  }
 }
 
 // Rule 1: a panel that the last painter has had has had every step.
@@ -155,8 +196,24 @@ pub proof fn no_panel_overtakes(
 
 // Whether a painter is beyond a boundary at some time between taking this panel and taking the
 // next. They go past it when they start its step, and are past it until they've walked back to it.
-// After their last panel they stay where they are.
-spec fn is_past(turns: [Turn], route: Route, panel: Int, boundary: Int, time: Int) -> Bool {
+// Before their first panel, which is panel -1 here, and after their last, they stay where they are.
+spec fn is_past(
+  log: [List<Turn>],
+  routes: [Route],
+  position: Int,
+  panel: Int,
+  boundary: Int,
+  time: Int,
+) -> Bool {
+  require 0 <= position < log.size, routes.size == log.size
+
+  (turns, route) = (log[position], routes[position])
+  if panel == -1 {
+    return 0 <= boundary < day_start(routes, position)
+      and turns.size > 0
+      and time < turns[0].took_at
+  }
+
   Turn { took_at, trail } = turns.get(panel) else return false
   has_gone = took_at <= time
     and 0 <= boundary < trail.to() <= route.line_end()
@@ -181,17 +238,18 @@ pub proof fn no_painter_overtakes(
   require joins_up(log, routes),
     share_a_line(routes),
     every turns in log { turns.size == log[0].size }
-  require 0 <= position < log.size - 1,
-    is_past(log[position], routes[position], panel, boundary, time)
+  require 0 <= position < log.size - 1, is_past(log, routes, position, panel, boundary, time)
 
-  claim is_past(log[position + 1], routes[position + 1], panel - 1, boundary, time)
-    or is_past(log[position + 1], routes[position + 1], panel, boundary, time)
+  claim is_past(log, routes, position + 1, panel - 1, boundary, time)
+    or is_past(log, routes, position + 1, panel, boundary, time)
 
   prove routes[position].walk_times == routes[position + 1].walk_times
 
   // Until they meet, the painter ahead is past it on the panel before. After that they have this
   // panel, and can't walk back past it any sooner, since they turn later and further on.
-  if time >= log[position][panel].trail.turned_at {
+  if panel == -1 {
+    time_moves_on(log[position][0], routes[position])
+  } else if time >= log[position][panel].trail.turned_at {
     time_moves_on(log[position + 1][panel], routes[position + 1])
     if panel + 1 < log[position].size { time_moves_on(log[position][panel + 1], routes[position]) }
   }

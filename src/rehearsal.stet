@@ -4,10 +4,14 @@
 // made here, of the same Shifts that the threads run. Only the links are stand-ins.
 import ./brigade { Lineup }
 import ./handshake { Links, Outbox }
-import ./order { Turn, is_found, joins_up, trail_before }
-import ./route { Route, day_start, is_route_of, one_yard_is_one_line, share_a_line, starting_point }
+import ./order { Turn, every_panel_can_be_taken_on, is_found, joins_up, trail_before }
+import ./route {
+  Route, can_work, workable_routes_can_work, day_start, is_route_of, one_yard_is_one_line,
+  share_a_line, starting_point,
+}
 import ./shift { Place, Shift, is_wired }
-import ./stint { Panel, Trail }
+import ./stint { Panel, Trail, can_take_on }
+import ./workable { is_workable }
 import ./yard { Positive, Yard }
 
 // It does what a Link claims to do, but has no lock.
@@ -113,7 +117,7 @@ pub type Rehearsal {
   claim @routes.size == @shifts.size == @log.size == @links.slots.size + 1
   // In whatever order the tasks are done, the stints join up, and the timesheets say what they
   // were.
-  claim joins_up(@log, @routes) and share_a_line(@routes)
+  claim joins_up(@log, @routes) and share_a_line(@routes) and can_work(@routes)
   claim every position, shift in @shifts { is_honest(shift, @log[position]) }
   // These say why.
   claim every position, shift in @shifts {
@@ -138,6 +142,8 @@ pub fn Rehearsal.new(
   keeps_stints: Bool,
   first_seat: Int,
 ) -> Rehearsal {
+  proved require is_workable(lineup, yard)
+
   claim result.panels == panels and result.routes.size == lineup.size
   claim every position, route in result.routes {
     is_route_of(route, yard, yard.painters[lineup[position]])
@@ -145,6 +151,7 @@ pub fn Rehearsal.new(
 
   routes = lineup.map(painter => Route.new(yard, yard.painters[painter]))
   proof one_yard_is_one_line(yard, lineup, routes)
+  proof workable_routes_can_work(yard, lineup, routes)
   Rehearsal {
     lineup,
     panels,
@@ -203,6 +210,22 @@ pub fn Rehearsal.call_on(edit self, position: Size) -> Bool {
   has_moved = with Links = edit @links { shift.do_task(@routes[position], edit @outbox) }
   if shift.task is :hand_over(_, trail) { @log[position].push(Turn { took_at, trail }) }
   has_moved
+}
+
+// Rule 8: nor does the day end in a panic because somebody has a panel that they can't take on.
+pub proof fn nobody_is_stranded(rehearsal: Rehearsal, position: Int) {
+  require rehearsal.can_move(position)
+
+  claim if rehearsal.shifts[position].task is :paint(panel) {
+    ahead = rehearsal.links.slots.get(position)?.trail
+    can_take_on(panel.steps_done, rehearsal.routes[position], ahead)
+  }
+
+  if rehearsal.shifts[position].task is :paint(panel) {
+    every_panel_can_be_taken_on(
+      rehearsal.log, rehearsal.routes, position, panel.steps_done, panel.ready_at,
+    )
+  }
 }
 
 spec fn Rehearsal.is_still(self) -> Bool {

@@ -1,4 +1,5 @@
 // Turns a yard's stages into the row of steps that the rules of the line are about.
+import ./workable { is_workable }
 import ./yard { Painter, Positive, Seconds, Stage, Yard }
 
 // The line as one painter finds it. They only have times for the steps that they're trained for,
@@ -19,7 +20,15 @@ pub spec data Step { stage: Int, from: Int, to: Int }
 
 pub spec fn units_in(stages: [Stage]) -> Int { stages.sum(stage => Int(stage.units)) }
 
+pub spec fn steps_in(stages: [Stage]) -> Int { stages.sum(stage => stage.units / stage.step_units) }
+
 pub spec fn steps_of(stages: [Stage]) -> [Step] {
+  claim result.size == steps_in(stages)
+  claim every index, step in result {
+    0 <= step.stage < stages.size
+      and steps_in(stages[..step.stage]) <= index < steps_in(stages[..=step.stage])
+  }
+
   // The steps follow one another from the first unit to the last, so each unit is in just one.
   claim if result.size > 0 { result[0].from == 0 }
   claim every index in 1..result.size { result[index].from == result[index - 1].to }
@@ -42,15 +51,13 @@ pub spec fn steps_of(stages: [Stage]) -> [Step] {
   })
 }
 
-// There's a time for just the steps that the painter is trained for. Each takes the time of all its
-// units, at the painter's pace for its stage.
+// Each time is for a step that the painter is trained for, and is that of all its units, at their
+// pace for its stage.
 spec fn has_paces(first_step: Int, times: [Positive], steps: [Step], painter: Painter) -> Bool {
-  every index, step in steps {
-    match painter.pace_for(step.stage) {
-      some(pace) =>
-        times.get(index - first_step) is some(time) and time == (step.to - step.from) * pace
-      none => times.get(index - first_step) is none
-    }
+  every index, time in times {
+    steps.get(first_step + index) is some(step)
+      and painter.paces.get(step.stage - painter.first_stage) is some(pace)
+      and time == (step.to - step.from) * pace
   }
 }
 
@@ -63,11 +70,16 @@ spec fn has_walks(walk_times: [Seconds], steps: [Step], walk: Int) -> Bool {
 
 pub spec fn is_route_of(route: Route, yard: Yard, painter: Painter) -> Bool {
   steps = steps_of(yard.stages)
-  has_paces(route.first_step, route.step_times, steps, painter)
+  painter.end_stage() <= yard.stages.size
+    and route.first_step == steps_in(yard.stages[..painter.first_stage])
+    and route.end() == steps_in(yard.stages[..painter.end_stage()])
+    and has_paces(route.first_step, route.step_times, steps, painter)
     and has_walks(route.walk_times, steps, yard.walk)
 }
 
 pub fn Route.new(yard: Yard, painter: Painter) -> Route {
+  require painter.end_stage() <= yard.stages.size
+
   claim is_route_of(result, yard, painter)
 
   first_step = yard.steps_before(painter.first_stage)
@@ -77,6 +89,13 @@ pub fn Route.new(yard: Yard, painter: Painter) -> Route {
   walk_times.reserve(yard.step_count())
   for index, stage in yard.stages {
     invariant units == units_in(yard.stages[..index])
+    invariant step_times.size
+      == if index <= painter.first_stage {
+        0
+      } else {
+        steps_in(yard.stages[..min(index, painter.end_stage())]) - first_step
+      }
+
     invariant has_paces(first_step, step_times, steps_of(yard.stages[..index]), painter)
     invariant has_walks(walk_times, steps_of(yard.stages[..index]), yard.walk)
 
@@ -106,9 +125,24 @@ pub fn Route.new(yard: Yard, painter: Painter) -> Route {
 // Returns the boundary where a painter starts the day. That's the start of their first stage, or
 // beside the painter behind if that's further on.
 pub fn starting_point(yard: Yard, lineup: [Int], position: Size) -> Size {
+  claim result == steps_in(yard.stages[..starting_stage(yard, lineup, position)])
+
   var stage = 0
-  for painter in lineup[..=position] { stage = max(stage, yard.painters[painter].first_stage) }
+  for place in 0..position + 1 {
+    invariant stage == starting_stage(yard, lineup, place - 1)
+
+    stage = max(stage, yard.painters[lineup[place]].first_stage)
+  }
+
   yard.steps_before(stage)
+}
+
+pub spec fn starting_stage(yard: Yard, lineup: [Int], position: Int) -> Int {
+  claim 0 <= result < yard.stages.size
+
+  index = lineup.get(position) else return 0
+  painter = yard.painters.get(index) else return 0
+  max(painter.first_stage, starting_stage(yard, lineup, position - 1))
 }
 
 // The same, in terms of the lineup's routes.
@@ -138,4 +172,64 @@ pub proof fn one_yard_is_one_line(yard: Yard, lineup: [Int], routes: [Route]) {
   prove every later, step in steps {
     0 <= step.to and every earlier in 0..later { steps[earlier].to <= step.to }
   }
+}
+
+// What being workable means in steps. The line begins in the first painter's training and ends in
+// the last's, and everybody is trained as far as where the painter ahead starts the day.
+pub spec fn can_work(routes: [Route]) -> Bool {
+  routes.size >= 1
+    and routes[0].first_step == 0
+    and routes[routes.size - 1].end() == routes[routes.size - 1].line_end()
+    and every position, route in routes {
+      day_start(routes, position) <= route.end() and day_start(routes, position + 1) <= route.end()
+    }
+}
+
+pub proof fn workable_routes_can_work(yard: Yard, lineup: [Int], routes: [Route]) {
+  require is_workable(lineup, yard), routes.size == lineup.size
+  require every position, route in routes {
+    is_route_of(route, yard, yard.painters[lineup[position]])
+  }
+
+  claim can_work(routes)
+  claim every position in 0..routes.size {
+    day_start(routes, position) == steps_in(yard.stages[..starting_stage(yard, lineup, position)])
+  }
+
+  prove every position in 0..routes.size {
+    day_start(routes, position) == steps_in(yard.stages[..starting_stage(yard, lineup, position)])
+      and any behind in 0..=position {
+        starting_stage(yard, lineup, position) == yard.painters[lineup[behind]].first_stage
+      }
+  } by {
+    day_starts_at_a_stage(yard, lineup, routes, position)
+  }
+
+  prove every position, route in routes {
+    day_start(routes, position) <= route.end() and day_start(routes, position + 1) <= route.end()
+  } by {
+    spec end = yard.painters[lineup[position]].end_stage()
+    prove starting_stage(yard, lineup, position) <= end
+    prove starting_stage(yard, lineup, position + 1) <= end
+    steps_add_up(yard.stages, starting_stage(yard, lineup, position), end)
+    steps_add_up(yard.stages, starting_stage(yard, lineup, position + 1), end)
+  }
+}
+
+proof fn day_starts_at_a_stage(yard: Yard, lineup: [Int], routes: [Route], position: Int) {
+  require is_workable(lineup, yard), routes.size == lineup.size, 0 <= position < routes.size
+  require every place, route in routes { is_route_of(route, yard, yard.painters[lineup[place]]) }
+  decreases position
+
+  spec stage = starting_stage(yard, lineup, position)
+  claim day_start(routes, position) == steps_in(yard.stages[..stage])
+  claim any behind in 0..=position { stage == yard.painters[lineup[behind]].first_stage }
+
+  if position > 0 { day_starts_at_a_stage(yard, lineup, routes, position - 1) }
+}
+
+proof fn steps_add_up(stages: [Stage], earlier: Int, later: Int) {
+  require 0 <= earlier <= later <= stages.size
+
+  claim steps_in(stages[..earlier]) <= steps_in(stages[..later])
 }

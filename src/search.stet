@@ -1,7 +1,7 @@
 // Measures lineups, and looks for better ones when there are too many orders to try them all.
 import random
 import ./brigade { Lineup }
-import ./lineups { is_workable_order }
+import ./lineups { is_whole_crew, is_workable_order }
 import ./ranking { Ranking }
 import ./workable { is_workable }
 import ./yard { Positive, Yard }
@@ -29,12 +29,53 @@ pub fn opening(yard: Yard, tries: Positive) -> List<Lineup> {
   found
 }
 
+spec fn was_measured(lineup: Lineup, seconds: Int) -> Bool {
+  any brigade.measure(_, batch, _) returned found {
+    any index in 0..batch.size { batch[index] == lineup and found.get(index) == seconds }
+  }
+}
+
 // Measures the `first` lineups, and then rounds of others until it has made `tries` in all.
 pub fn run(yard: Yard, first: [Lineup], tries: Int, panels: Positive) -> Ranking {
   require first.size >= 1
+  proved require every lineup in first {
+    is_workable(lineup, yard) and (first.size >= tries or is_whole_crew(lineup, yard))
+  }
+
+  // The first lineups are all ranked. Any others are orders of the whole crew, within the tries.
+  claim every lineup in first {
+    any score in result.scores { score.lineup == lineup }
+  }
+
+  claim result.scores.size <= max(first.size, tries)
+  claim every score in result.scores {
+    is_workable(score.lineup, yard)
+      and (first.has(score.lineup) or first.size < tries and is_whole_crew(score.lineup, yard))
+  }
+
+  // Each is ranked by its own time on the whole order.
+  claim before brigade.measure(in_yard, _, order_size) { in_yard == yard and order_size == panels }
+  claim every score in result.scores { was_measured(score.lineup, score.seconds) }
+
+  // Nothing that was measured in any round was quicker than the recommended lineup.
+  claim every brigade.measure(_, _, _) returned found {
+    every seconds in found { result.recommended().seconds <= seconds }
+  }
 
   var tried = copy first, times = brigade.measure(yard, first, panels)
   loop {
+    invariant times.size == tried.size and first.size <= tried.size <= max(first.size, tries)
+    invariant tried[..first.size] == first
+    invariant every index, lineup in tried {
+      is_workable(lineup, yard)
+        and (first.size >= tries or is_whole_crew(lineup, yard))
+        and was_measured(lineup, times[index])
+    }
+
+    invariant every brigade.measure(_, _, _) returned found {
+      every seconds in found { times.has(seconds) }
+    }
+
     ranked = Ranking.new(tried, times)
     if tried.size >= tries { return ranked }
     round = next_round(yard, ranked, min(round_size(yard, tried.size), tries - tried.size))
@@ -52,6 +93,11 @@ fn round_size(yard: Yard, tried_count: Size) -> Positive {
 
 // Returns `size` workable orders that aren't in the ranking, or all of them if there are fewer.
 fn next_round(yard: Yard, ranked: Ranking, size: Positive) -> List<Lineup> {
+  proved require every score in ranked.scores { is_whole_crew(score.lineup, yard) }
+
+  claim result.size <= size
+  claim every lineup in result { is_workable_order(lineup, yard) }
+
   scores = ranked.scores
   var round = List<Lineup>(), seen = Set.of(scores.map(score => score.lineup))
   var rng = random.new(scores.size)
@@ -73,6 +119,8 @@ fn next_round(yard: Yard, ranked: Ranking, size: Positive) -> List<Lineup> {
 
 // Moves one painter to another place, or swaps two.
 fn vary(yard: Yard, parent: Lineup, edit rng: random.Rng) -> Lineup {
+  claim if is_whole_crew(parent, yard) { is_whole_crew(result, yard) }
+
   (from, to) = (rng.below(parent.size), rng.below(parent.size))
   if rng.below(2) == 0 { return lineups.moved(yard, parent, from, to) }
   var swapped: List<Int> = parent

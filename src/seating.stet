@@ -38,9 +38,10 @@ spec fn is_place_of(place: Place, painter: Int, seating: Seating) -> Bool {
     })
 }
 
-spec fn is_as_rehearsed(place: Place, seating: Seating) -> Bool {
+spec fn is_as_rehearsed(place: Place, start: Int, seating: Seating, yard: Yard) -> Bool {
   if place.seat < 0 or seating.crew_size < 1 { return false }
   lineup = seating.lineups.get(place.seat / seating.crew_size) else return false
   position = place.seat % seating.crew_size
   is_wired(place, position, lineup.size, place.seat - position)
+    and start == steps_in(yard.stages[..starting_stage(yard, lineup, position)])
 }

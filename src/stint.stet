@@ -156,6 +156,9 @@ pub fn Panel.paint(edit self, route: Route, ahead: Trail?) -> Trail {
     invariant own.from == @steps_done
       and own.to() == step
       and now == reached_at(own, @ready_at, step)
+    invariant every done in own.from..step {
+      start_of(own, route, done) == clear_at(ahead, done, reached_at(own, @ready_at, done))
+    }
 
     if ahead is some(trail) { now = trail.start_behind(route, step, now) else break }
     now += route.time_for(step)
