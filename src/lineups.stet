@@ -65,9 +65,6 @@ pub fn moved(yard: Yard, order: Lineup, from: Int, to: Int) -> Lineup {
 
   var changed: List<Int> = order, at = from
   while at != to {
-    invariant changed.size == order.size
-    invariant if is_whole_crew(order, yard) { is_whole_crew(changed, yard) }
-
     next = if at < to { at + 1 } else { at - 1 }
     changed.swap(at, next)
     at = next
@@ -116,8 +113,6 @@ fn complete(yard: Yard, order: Lineup, placed: Size, limit: Int, edit found: Lis
   reach = if placed == 0 { 0 } else { crew[order[placed - 1]].end_stage() }
   latest_start = min(reach, crew[order[placed]].end_stage() - 1)
   for next in placed..order.size {
-    invariant found.size < limit and every lineup in found { is_workable_order(lineup, yard) }
-
     if crew[order[next]].first_stage > latest_start { continue }
     count_before = found.size
     complete(yard, moved(yard, order, next, placed), placed + 1, limit, edit found)

@@ -243,8 +243,6 @@ pub proof fn no_painter_overtakes(
   claim is_past(log, routes, position + 1, panel - 1, boundary, time)
     or is_past(log, routes, position + 1, panel, boundary, time)
 
-  prove routes[position].walk_times == routes[position + 1].walk_times
-
   // Until they meet, the painter ahead is past it on the panel before. After that they have this
   // panel, and can't walk back past it any sooner, since they turn later and further on.
   if panel == -1 {

@@ -209,8 +209,6 @@ pub proof fn workable_routes_can_work(yard: Yard, lineup: [Int], routes: [Route]
     day_start(routes, position) <= route.end() and day_start(routes, position + 1) <= route.end()
   } by {
     spec end = yard.painters[lineup[position]].end_stage()
-    prove starting_stage(yard, lineup, position) <= end
-    prove starting_stage(yard, lineup, position + 1) <= end
     steps_add_up(yard.stages, starting_stage(yard, lineup, position), end)
     steps_add_up(yard.stages, starting_stage(yard, lineup, position + 1), end)
   }

@@ -64,8 +64,6 @@ pub fn run(yard: Yard, first: [Lineup], tries: Int, panels: Positive) -> Ranking
 
   var tried = copy first, times = brigade.measure(yard, first, panels)
   loop {
-    invariant times.size == tried.size and first.size <= tried.size <= max(first.size, tries)
-    invariant tried[..first.size] == first
     invariant every index, lineup in tried {
       is_workable(lineup, yard)
         and (first.size >= tries or is_whole_crew(lineup, yard))

@@ -38,13 +38,6 @@ pub fn find_fault(yard: Yard, lineup: Lineup) -> Fault? {
       crew[lineup[earlier]].first_stage <= crew[lineup[furthest]].first_stage
     }
 
-    invariant every later in 1..place {
-      crew[lineup[later]].first_stage <= crew[lineup[later - 1]].end_stage()
-        and every earlier in 0..later {
-          crew[lineup[earlier]].first_stage < crew[lineup[later]].end_stage()
-        }
-    }
-
     (behind, painter) = (lineup[place - 1], lineup[place])
     floor = crew[lineup[furthest]].first_stage
     if crew[painter].first_stage > crew[behind].end_stage() { return :gap(behind, painter) }
