@@ -48,7 +48,7 @@ fn Trail.start_behind(self, route: Route, step: Size, ready_at: Int) -> Int? {
 pub spec fn end_of(trail: Trail, step: Int) -> Int { trail.step_ends[step - trail.from] }
 
 pub spec fn start_of(trail: Trail, route: Route, step: Int) -> Int {
-  end_of(trail, step) - route.time_for(step)
+  end_of(trail, step) - route.step_times[step - route.first_step]
 }
 
 // When a painter who took a panel at `took_at` had brought it as far as a boundary.
@@ -117,6 +117,7 @@ pub spec fn never_idles(own: Trail, route: Route, took_at: Int, ahead: Trail?) -
 
 // All the rules of a stint, for a painter who took the panel at `took_at`.
 pub spec fn is_stint(own: Trail, route: Route, took_at: Int, ahead: Trail?) -> Bool {
+  if not keeps_to_training(own, route) { return false }
   keeps_place = match ahead {
     some(trail) => trail.to() <= route.line_end()
       and stays_behind(own, route, trail)
@@ -124,10 +125,7 @@ pub spec fn is_stint(own: Trail, route: Route, took_at: Int, ahead: Trail?) -> B
     none => own.to() == route.line_end()
   }
 
-  keeps_to_training(own, route)
-    and keeps_place
-    and takes_its_time(own, route, took_at)
-    and never_idles(own, route, took_at, ahead)
+  keeps_place and takes_its_time(own, route, took_at) and never_idles(own, route, took_at, ahead)
 }
 
 // Whether a painter can take on a panel that has got as far as this, and bring it to where it's
