@@ -7,6 +7,7 @@ the highest output, and charts where the panels change hands.
     stet build
     tmp/main                            # every lineup of the standard yard
     tmp/main yards/specialists.txt      # a yard where slowest first isn't best
+    tmp/main yards/apprentices.txt      # a crew who aren't all trained for every stage
     tmp/main --lineup Chandra,Asha,Dawood,Bilal --lineup Bilal,Dawood,Asha --panels 50 --rows 24
 
 `--help` lists the options. The report ranks the lineups, and then shows the best and the worst up
@@ -38,9 +39,49 @@ interrupted:
     stage coloring 26               # can change hands after any unit
     painter Asha 54                 # seconds for a unit of work
     painter Bilal 90 40             # or a number for each stage
+    painter Imran 60 -              # with - for a stage that they aren't trained for
     walk 1                          # seconds to walk back past a unit (0 if it's left out)
 
-The exit code is 1 for a mistake in the yard, and 2 for a wrong option or a file that can't be read.
+The exit code is 1 for a mistake in the yard or a crew with no workable order, and 2 for a wrong
+option, an unworkable `--lineup` or a file that can't be read.
+
+## Apprentices
+A painter's stages have to follow one another. They hold a panel at the end of their last stage until
+the one ahead comes for it, and walk back no further than the start of their first. This is the crew
+of yards/apprentices.txt, for priming, outlining, coloring and lacquering:
+
+    painter Asha    54
+    painter Bilal   90  -  -  -
+    painter Chandra 36 36 36  -
+    painter Dawood   -  - 72 40
+
+Only workable lineups are tried. The first painter has to be trained for the first stage, and the
+last for the last. No stage may lie between one painter's stages and the next one's, and nobody's
+stages may all come before those of anyone behind them. That leaves five of this crew's 24 orders:
+
+    Tried 5 lineups. That's every order of the crew that's workable.
+
+        lineup, first to last             time  per hour
+    1   Bilal,Asha,Chandra,Dawood  52h 17m 32s     3.825  ████████████████
+    2   Bilal,Chandra,Dawood,Asha  53h 10m 32s     3.761  ███████████████▋
+    3   Bilal,Chandra,Asha,Dawood  58h 59m 32s     3.390  ██████████████▏
+    4   Asha,Bilal,Chandra,Dawood  80h 58m 48s     2.470  ██████████▎
+    5   Chandra,Bilal,Asha,Dawood  88h 48m 28s     2.252  █████████▍
+
+## Large crews
+If the crew has more orders than `--tries`, paintline searches: it keeps varying the best lineups that
+it has measured, as NOTES.md describes. That may miss the best order. slow/search.sh draws crews of
+eight on the standard yard's stages, with paces from 25 to 110, and compares the default run's output
+with the best of all 40,320 orders. It found this, for 20 crews of each kind:
+
+| Crew | Paces | Below the best, on average | At worst | Found the best |
+|-|-|-|-|-|
+| No apprentices | one for each painter | 0.19% | 1.68% | 12 of 20 |
+| | one for each stage | 0.27% | 2.39% | 16 of 20 |
+| Apprentices | one for each painter | 0.09% | 1.74% | 19 of 20 |
+| | one for each stage | 0.31% | 5.52% | 17 of 20 |
+
+In the crews with apprentices, each painter had a chance of 3 in 8 of getting a drawn run of stages.
 
 ## How it works
 Each painter is a thread, and keeps their own simulated time. A handover is one exchange between two
@@ -55,7 +96,8 @@ line uses. A thread works in many lineups at once, so that it seldom has to slee
 | stint.stet | The rules of the line, for one painter and one panel |
 | handshake.stet, shift.stet, brigade.stet | The links between neighbors, a painter's day, and the threads |
 | order.stet, rehearsal.stet, seating.stet, proofs/ | The rules of a whole order, and their proofs. The command runs none of this |
-| lineups.stet, ranking.stet | Which lineups are tried, and which is best |
+| workable.stet, lineups.stet | Which lineups can work, and finding those orders of the crew |
+| search.stet, ranking.stet | Which lineups are tried in a large crew, and which is best |
 | comparison.stet, chart.stet, balance.stet, format.stet | The report |
 
 ## How long it takes
@@ -69,7 +111,8 @@ running holds up both neighbors. These are from a virtual machine with four AMD 
 | | one, idle | about 4 s |
 | | four, each busy with another program | 7 to 12 s |
 | The same, `--panels 2000000` | four, idle | usually about 40 s, and at best 18 s |
-| 720 lineups of 256 painters, on 2,050 steps | four, idle | about 3 s |
+| A search of 720 lineups of 8 painters | four, idle | about 0.5 s |
+| A search of 720 lineups of 256 painters, on 2,050 steps | four, idle | about 8 s |
 
 A virtual machine's host matters too. Runs were up to eight times slower while it took the cores
 away, which `top` shows as steal. None of this changes the report.
@@ -82,35 +125,39 @@ lineup, about 64 for each panel. So 256 painters on a million steps take 4.3 GB,
 ## What's proved
 The proofs are about calls that return, so they don't rule out a panic or running out of memory.
 
-**Over a whole order,** for any yard, lineup and number of panels, and whatever order the painters
-act in:
+**Over a whole order,** for any yard, workable lineup and number of panels, and whatever order the
+painters act in:
+- Nobody paints a step of a stage that they aren't trained for, or has a panel outside their stages.
 - Every panel gets each step exactly once, and in order. The steps are the yard's own: they cover
   each unit once, are as long as the stage's uninterruptible steps, and take the painter's time.
 - A panel only changes hands between steps, and a step is done in one go.
 - Nobody overtakes. Whenever a painter is past a point between steps, so is the painter ahead,
   whether they're painting, waiting or walking. A step only starts on a panel once it has ended on
   the panel before.
-- A painter who has a panel never waits or stops unless the one ahead is in the way. The panel
-  changes hands as soon as that one has walked back to it, and it's between steps.
+- A painter who has a panel never waits or stops unless the one ahead is in the way, or their last
+  stage has ended. The panel changes hands as soon as that one has walked back to it, and it's between
+  steps.
 - No message is lost or taken twice. Until the order is done somebody can always act, and nobody
-  can act forever.
+  can act forever. Nobody is handed a panel that they can't bring to where it's wanted.
 - The order can only go one way, and the painters' timesheets say how it went.
 
 Those are proved of a rehearsal, which runs one lineup's real shifts a task at a time, with plain
-slots for links. To carry them over to the threads, it's proved that a task uses a link once at most,
-that a real link takes and gives messages as a slot does, and that a thread gives its shifts the same
-links, route and number of panels. That the threads then behave as some rehearsal would is an
-argument, which rests on the runtime's locks. It isn't checked by the prover.
+slots for links. To carry them over to the threads, it's proved that a task uses a link once at
+most, that a real link takes and gives messages as a slot does, and that a thread gives its shifts
+the same links, route, starting point and number of panels. That the threads then behave as some
+rehearsal would is an argument, which rests on the runtime's locks. It isn't checked by the prover.
 
 **Only neighbors shake hands.** A painter's thread only uses the links on either side of its own
 place in a lineup, and addresses its mail to the painter at the other end. The compiler checks that
 it has no clock, and shares nothing else but the tray for its timesheet and the means to wake a thread.
 
-**The recommendation.** Every lineup that was chosen is run on the whole order, in the yard that was
-read, and has each of its painters in one place. With `--lineup`, those are the ones that were given,
-and no others. Each is ranked by the time on its own last painter's timesheet, which is handed in and
-collected unaltered. No time is shorter than that of the recommended lineup. Every lineup paints the
-same order, so that's the highest output. Spelling a lineup out as names is only tested.
+**The recommendation.** Every lineup that's tried is workable, has each of its painters in one place,
+and is run on the whole order, in the yard that was read. With `--lineup`, those are the ones that
+were given, and no others. Without it, they're orders of the whole crew, and at most `--tries` of
+them. Each is ranked by the time on its own last painter's timesheet, which is handed in and collected
+unaltered. No time that was measured, in any round of a search, is shorter than that of the
+recommended lineup. Every lineup paints the same order, so that's the highest output. Spelling a
+lineup out as names is only tested.
 
 ## What's checked on every run
 - Every place in a lineup hands in a timesheet, only when its shift is over, and it's collected from
@@ -123,5 +170,9 @@ same order, so that's the highest output. Spelling a lineup out as names is only
   are compared with the rehearsal and with a plain model that has one clock, on small generated
   yards and under simulated schedules. Scripts run 256 painters and a line of 5 million steps.
 - That an order which is accepted never overflows the clock.
-- Reading a yard and the names in `--lineup`, and which orders of the crew are the candidates.
+- Reading a yard and the names in `--lineup`, and the reason that's given for an unworkable lineup.
+- That a workable order is found if there is one, that none is missed when all are to be tried, and
+  their sequence. These are compared with going through every order, for crews of up to six.
+- That a search tries no order twice, opens with slowest first and its reverse, gets near the best,
+  and goes the same way on every run.
 - Working out the figures, charts and verdicts of the report, and printing it.
