@@ -1,14 +1,17 @@
 # Notes
 
 ## Open questions about the spec
-- **What if `--lineup` lists every workable order?** The report says "That isn't every order of the
-  crew", which is true. The words "that's workable" are kept for a run without `--lineup`.
+- **What if the line is quicker with a painter off?** The spec says that the recommended lineup has the
+  highest output of those tried, and `--absences` tries more. So a shorter lineup that's quicker is
+  recommended instead, even with `--lineup`, and "output kept" is never above 100%. If the owner would
+  rather keep the longer lineup and see a share above 100%, the spec and rule 4 have to change.
 
 ## Rules that must always hold
 1. Every panel gets each unit of work exactly once, and in order.
 2. No painter ever overtakes another.
 3. Nobody takes over a panel, or pauses, in the middle of an uninterruptible step.
-4. No lineup that was measured, in any round of a search, has a higher output than the recommended one.
+4. No lineup that was measured, in any round of a search or for `--absences`, has a higher output than
+   the recommended one.
 5. The same yard and options give the same report, however the threads are scheduled, and the line
    never jams.
 6. A painter only ever shakes hands with the two painters beside them. There's no shared clock.
@@ -16,6 +19,8 @@
 8. Every lineup that's tried is workable. That means that its first painter is trained for the first
    stage and its last for the last, no stage lies after a painter's last stage and before the next
    painter's first, and nobody's stages all come before those of anyone behind them.
+9. Each time in the table of absences is just what `--lineup` gives for that shorter lineup, with the
+   same yard and `--panels`.
 
 ## Other rules that a user would notice
 - Time is in whole seconds. A single unit of work is never split, so a takeover waits for its end.
@@ -46,7 +51,16 @@
   - While the draws give orders that are unworkable or already tried, it draws on more than 16. If
     they still don't fill the round, other workable orders do.
 - Of lineups that tie, the first that was tried is recommended.
-- `--lineup` may leave painters out. A lineup that's given twice is tried once.
+- `--lineup` may leave painters out. A lineup that's given twice is tried once. The report never says
+  "that's workable" of a run with `--lineup`, even if that lists every workable order.
+- `--absences` tries the recommended lineup without each of its painters, and uses up no `--tries`.
+  The table has a row for each, from first to last, whatever `--top` is. A row says `not workable` if
+  the others aren't a workable lineup, or nobody is left.
+  - If any of those lineups is quicker than the recommended one, the quickest (the first in the table,
+    if they tie) joins the ranking and its count, and is recommended. Its own absences are then tried
+    in the same way, until none is quicker. The table is for the lineup that's recommended in the end.
+  - The other shorter lineups are left out of the ranking, its count, its ties and "the worst that was
+    tried".
 - An unworkable `--lineup` exits with 2, and gives the lineup and one fault, though it may have more.
   Without `--lineup`, a crew that has no workable order exits with 1.
 - A painter needs at least one number, and no `-` between two numbers. A line with a `-` needs an
