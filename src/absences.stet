@@ -1,6 +1,6 @@
 // Finds what it costs a lineup when one of its painters is off.
 import ./brigade { Lineup }
-import ./ranking { Score }
+import ./ranking { Ranking, Score }
 import ./workable
 import ./yard { Positive, Yard }
 
@@ -29,4 +29,18 @@ fn measure(yard: Yard, lineup: Lineup, panels: Positive) -> List<Absence> {
   }
 
   absences
+}
+
+// Returns the absences of the lineup that's recommended once this is done. A painter can hold the
+// others up, and the recommendation has to be the best that was tried. So if a shorter lineup is
+// quicker, it goes to the top of the ranking, and its own absences are tried in turn.
+pub fn run(yard: Yard, edit ranked: Ranking, panels: Positive) -> List<Absence> {
+  loop {
+    best = ranked.recommended()
+    absences = measure(yard, best.lineup, panels)
+    scores = absences.filter_map(absence => absence.others)
+    quickest = scores.min_by(score => score.seconds) else return absences
+    if quickest.seconds >= best.seconds { return absences }
+    ranked.add_best(quickest)
+  }
 }

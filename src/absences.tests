@@ -32,3 +32,52 @@ test "if the only painter is off, nobody is left" {
   shop = Yard.parse("stage coloring 6\npainter a 3\npainter b 1")
   expect measure(shop, [1], 2) == [Absence { painter: 1, others: none }]
 }
+
+fn ranking_of(shop: Yard, lineup: Lineup, panels: Int) -> Ranking {
+  Ranking.new([lineup], [model_score(shop, lineup, panels).seconds])
+}
+
+test "the absences are the recommended lineup's, and none of them is quicker" (sketch: Sketch) {
+  shop = sketch.yard()
+  var ranked = ranking_of(shop, as_listed(shop), sketch.panels)
+  absences = run(shop, edit ranked, sketch.panels)
+  best = ranked.recommended()
+  expect absences == model_absences(shop, best.lineup, sketch.panels)
+  expect ranked.worst().lineup == as_listed(shop)
+  for score in ranked.scores {
+    expect score == model_score(shop, score.lineup, sketch.panels)
+    for absence in model_absences(shop, score.lineup, sketch.panels) {
+      if absence.others is some(others) { expect best.seconds <= others.seconds }
+    }
+  }
+}
+
+// A panel is one step, so the last painter does it all.
+const one_step = "stage lacquering 1\npainter a 1\npainter b 2\npainter c 3"
+
+test "painters are left out for as long as that's quicker" {
+  shop = Yard.parse(one_step)
+  var ranked = ranking_of(shop, [0, 1, 2], 4)
+  absences = run(shop, edit ranked, 4)
+  expect ranked.scores.map(score => (score.lineup, score.seconds))
+    == [([0], 4), ([0, 1], 8), ([0, 1, 2], 12)]
+  expect absences == [Absence { painter: 0, others: none }]
+}
+
+test "a shorter lineup that only ties stays out of the ranking" {
+  shop = Yard.parse(one_step)
+  var ranked = ranking_of(shop, [1, 0], 4)
+  absences = run(shop, edit ranked, 4)
+  expect ranked.scores == [Score { lineup: [1, 0], seconds: 4 }]
+  expect absences[0].others == Score { lineup: [0], seconds: 4 }
+}
+
+test "of quicker lineups that tie, the first that was tried is recommended" {
+  shop = Yard.parse("stage coloring 4\npainter a 4\npainter b 1\npainter c 2")
+  expect measure(shop, [0, 1, 2], 4).map(absence => absence.others?.seconds) == [16, 26, 16]
+
+  var ranked = ranking_of(shop, [0, 1, 2], 4)
+  _ = run(shop, edit ranked, 4)
+  expect ranked.scores.map(score => (score.lineup, score.seconds))
+    == [([1, 2], 16), ([0, 1, 2], 17)]
+}

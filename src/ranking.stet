@@ -27,6 +27,12 @@ pub fn Ranking.new(lineups: [Lineup], times: [Int]) -> Ranking {
   Ranking { scores: scores.sorted_by(score => score.seconds) }
 }
 
+pub fn Ranking.add_best(edit self, take score: Score) {
+  require score.seconds < @scores[0].seconds
+
+  @scores.insert(0, score)
+}
+
 pub fn Ranking.recommended(self) -> Score {
   claim @scores.has(result)
   claim every score in @scores { result.seconds <= score.seconds }
