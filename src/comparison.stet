@@ -1,5 +1,6 @@
 // The part of the report that compares lineups and recommends one.
 import unicode
+import ./absences { Absence }
 import ./format
 import ./lineups
 import ./ranking { Ranking, Score }
@@ -70,4 +71,24 @@ pub fn recommendation(yard: Yard, ranking: Ranking, panels: Positive) -> Text {
   }
 
   text
+}
+
+// `absences` are those of the recommended lineup.
+pub fn absence_table(yard: Yard, ranking: Ranking, absences: [Absence], panels: Positive) -> Text {
+  var rows: List<List<Text>> = [["without", "time", "per hour", "output kept"]]
+  for absence in absences {
+    name = yard.painters[absence.painter].name
+    rows.push(match absence.others {
+      none => [name, "not workable"]
+      some(others) => [
+        name,
+        format.time(others.seconds),
+        format.output(panels, others.seconds),
+        format.percent(ranking.recommended().seconds, others.seconds),
+      ]
+    })
+  }
+
+  "If one painter is off, and the others keep their order:\n"
+    + unicode.format_table(rows, [:left, :right, :right, :right])
 }

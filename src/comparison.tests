@@ -46,3 +46,20 @@ test "the recommendation mentions ties, and the gain over the worst" {
   expect recommendation(shop, Ranking.new([[2]], [60]), 1)
     == "Recommended: c, at 60.000 panels an hour.\n"
 }
+
+test "an absence shows the others' output as a share of the recommended lineup's" {
+  absences: List<Absence> = [
+    Absence { painter: 1, others: Score { lineup: [0, 2], seconds: 5400 } },
+    Absence { painter: 0, others: none },
+    Absence { painter: 2, others: Score { lineup: [1, 0], seconds: 3600 } },
+  ]
+
+  expect absence_table(shop, sample(), absences, 10) == """
+    If one painter is off, and the others keep their order:
+    without          time  per hour  output kept
+    b          1h 30m 00s     6.667        66.7%
+    a        not workable
+    c          1h 00m 00s    10.000       100.0%
+
+    """
+}

@@ -1,6 +1,7 @@
 import cli
 import io
 import system
+import ./absences
 import ./balance
 import ./brigade { Lineup }
 import ./chart
@@ -21,6 +22,7 @@ data Options {
   tries: Positive = 720,   // without --lineup, the most lineups to try
   top: Positive = 8,       // how many of the best lineups to list
   rows: Positive = 12,     // how many panels to show in each handover chart
+  absences: Bool,          // also try the recommended lineup without each of its painters
 }
 
 Options is cli.Cli { yard as "YARD", lineup as "-l --lineup NAME,..." }
@@ -152,15 +154,20 @@ fn compare(yard: Yard, options: Options) -> u8 {
 
   plan = plan_for(yard, options)
   tries = if plan is :search { options.tries } else { first.size }
-  ranked = search.run(yard, first, tries, options.panels)
+  var ranked = search.run(yard, first, tries, options.panels)
+  costs = if options.absences { absences.run(yard, edit ranked, options.panels) } else { none }
   var sections: List<Text> = [
     comparison.introduction(yard, ranked, options.panels, is_exhaustive: plan is :every_order),
     comparison.output_chart(yard, ranked, options.panels, options.top),
     comparison.recommendation(yard, ranked, options.panels),
-    chart.key,
-    close_up("RECOMMENDED", yard, ranked.recommended(), options),
   ]
 
+  if costs is some(rows) {
+    sections.push(comparison.absence_table(yard, ranked, rows, options.panels))
+  }
+
+  sections.push(chart.key)
+  sections.push(close_up("RECOMMENDED", yard, ranked.recommended(), options))
   if ranked.scores.size > 1 {
     sections.push(close_up("RANKED LAST", yard, ranked.worst(), options))
   }

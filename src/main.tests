@@ -165,3 +165,66 @@ test "if no order of the whole crew is workable, someone can be left out" with s
     expect run_command("yard --lineup Asha").exit_code == 0
   })
 }
+
+test "--help lists --absences" with scenarios {
+  with_tool(() => {
+    expect run_command("--help").stdout.contains("\n  --absences  ")
+  })
+}
+
+// Returns the words of each row in the table under this heading.
+fn rows_under(report: Str, heading: Str) -> List<List<Str>> {
+  lines = report.lines()
+  at = lines.find_where(line => line.trim().starts_with(heading)) else panic("the table is there")
+  size = lines[at..].find_where(line => line.is_empty()) else panic("a blank line follows it")
+  lines[at + 1..at + size].map(line => line.words().list())
+}
+
+test "each absence has the time and output that --lineup gives" (sketch: model.Sketch)
+    with scenarios {
+  shop = sketch.yard()
+  var text = "walk {shop.walk}"
+  for stage in shop.stages {
+    text.add("\nstage s {stage.units} in steps of {stage.step_units}")
+  }
+
+  for painter in shop.painters {
+    text.add("\npainter {painter.name}")
+    for stage in 0..shop.stages.size {
+      text.add(if painter.pace_for(stage) is some(pace) { " {pace}" } else { " -" })
+    }
+  }
+
+  with_tool(() => {
+    write_file("drawn", text)
+    command = "drawn --panels {sketch.panels}"
+    report = run_command("{command} --absences --tries 6 --top 1").stdout
+    recommended = rows_under(report, "lineup, first to last")[0][1].split(',').list()
+    rows = rows_under(report, "without")
+    expect rows.map(row => row[0]) == recommended
+    for row in rows {
+      others = recommended.filter(name => name != row[0]).join(",")
+      alone = run_command("{command} --lineup={others}")
+      if alone.exit_code == 0 {
+        ranked = rows_under(alone.stdout, "lineup, first to last")[0]
+        expect row[1..row.size - 1] == ranked[2..ranked.size - 1]
+      } else {
+        expect alone.exit_code == 2 and row[1..] == ["not", "workable"]
+      }
+    }
+  })
+}
+
+test "if the line is quicker with a painter off, that lineup is recommended" with scenarios {
+  with_tool(() => {
+    write_file("slow", "stage priming 1\nstage coloring 1\npainter Asha 40\npainter Bilal 400\n")
+    command = "slow --panels 10 {each("", "--tries 1", "--lineup Bilal,Asha")}"
+    expect run_command(command).stdout.contains("Recommended: Bilal,Asha, at 9.783 panels")
+
+    report = run_command("{command} --absences").stdout
+    expect rows_under(report, "lineup, first to last")[0][..4] == ["1", "Asha", "13m", "20s"]
+    expect report.contains("Recommended: Asha, at 45.000 panels an hour.\n")
+    expect rows_under(report, "without") == [["Asha", "not", "workable"]]
+    expect report.contains("RECOMMENDED: Asha\n")
+  })
+}
