@@ -1,0 +1,33 @@
+#!/bin/sh
+# Runs the built program, $PROGRAM, with --absences, and compares its whole report.
+set -e
+here=$(dirname "$0")
+yards=$here/../yards
+
+"$PROGRAM" "$yards/standard.txt" --absences --top 3 --rows 3 | diff "$here/absences/standard.out" -
+"$PROGRAM" --absences "$yards/apprentices.txt" --rows 3 | diff "$here/absences/apprentices.out" -
+"$PROGRAM" --absences --panels 20 --rows 3 --tries 1 | diff "$here/absences/search.out" -
+"$PROGRAM" --absences --panels 20 --rows 3 --lineup Chandra,Asha,Bilal --lineup Bilal,Asha,Chandra |
+  diff "$here/absences/lineups.out" -
+
+cat > relay <<END
+stage priming 2
+stage coloring 4
+stage lacquering 2
+painter Imran 5 - -
+painter Omar - 4 -
+painter Lata - - 6
+END
+"$PROGRAM" relay --absences --panels 3 | diff "$here/absences/relay.out" -
+
+cat > tie <<END
+stage priming 2
+stage lacquering 6 in steps of 6
+painter Imran 10 -
+painter Omar 10 -
+painter Lata - 10
+END
+"$PROGRAM" tie --absences --panels 4 | diff "$here/absences/tie.out" -
+
+printf 'stage coloring 6\npainter Asha 10\nwalk 1\n' > alone
+"$PROGRAM" alone --absences --panels 2 | diff "$here/absences/alone.out" -
