@@ -1,14 +1,36 @@
 // Finds what it costs a lineup when one of its painters is off.
-import ./brigade { Lineup }
+import ./brigade { Lineup, is_staffed }
 import ./ranking { Ranking, Score }
-import ./workable
+import ./search { was_measured }
+import ./workable { is_workable }
 import ./yard { Positive, Yard }
 
 // `others` is how the rest of the lineup did without the painter, or none if they can't work.
 pub data Absence { painter: Int, others: Score? }
 
+spec fn all_but(lineup: [Int], place: Int) -> [Int] {
+  if 0 <= place < lineup.size { lineup[..place] + lineup[place + 1..] } else { lineup }
+}
+
+// There's an absence for each painter, from first to last. It has the others in the same order,
+// with the time that was measured for them, unless they aren't workable.
+spec fn are_absences_of(absences: [Absence], lineup: [Int], yard: Yard) -> Bool {
+  absences.size == lineup.size and every place, absence in absences {
+    absence.painter == lineup[place]
+      and (absence.others is not none) == is_workable(all_but(lineup, place), yard)
+      and if absence.others is some(score) {
+        score.lineup == all_but(lineup, place) and was_measured(score.lineup, score.seconds)
+      }
+  }
+}
+
 // Returns the lineup without the painter in this place, if that's workable.
 fn without(yard: Yard, lineup: Lineup, place: Int) -> Lineup? {
+  proved require is_staffed(lineup, yard.painters.size), 0 <= place < lineup.size
+
+  claim (result is not none) == is_workable(all_but(lineup, place), yard)
+  claim if result is some(others) { others == all_but(lineup, place) }
+
   others = try Lineup.of(lineup[..place] + lineup[place + 1..])
   if workable.find_fault(yard, others) is none { others } else { none }
 }
@@ -16,26 +38,83 @@ fn without(yard: Yard, lineup: Lineup, place: Int) -> Lineup? {
 // Returns an absence for each painter, from first to last. The shorter lineups are run together,
 // so that the threads seldom sleep.
 fn measure(yard: Yard, lineup: Lineup, panels: Positive) -> List<Absence> {
-  var absences = lineup.map(painter => Absence { painter, others: none })
+  proved require is_staffed(lineup, yard.painters.size)
+
+  claim are_absences_of(result, lineup, yard)
+  claim before brigade.measure(in_yard, _, order_size) { in_yard == yard and order_size == panels }
+
+  // No time that was measured is left out.
+  claim every brigade.measure(_, _, _) returned found {
+    every seconds in found {
+      any absence in result { absence.others is some(score) and score.seconds == seconds }
+    }
+  }
+
   var places = List<Int>(), shorter = List<Lineup>()
   for place in 0..lineup.size {
+    invariant shorter.size == places.size and every index, found in places {
+      0 <= found < place
+        and shorter[index] == all_but(lineup, found)
+        and is_workable(shorter[index], yard)
+        and every earlier in 0..index { places[earlier] < found }
+    }
+
+    invariant every earlier in 0..place {
+      if is_workable(all_but(lineup, earlier), yard) { places.has(earlier) }
+    }
+
     others = without(yard, lineup, place) else continue
     places.push(place)
     shorter.push(others)
   }
 
-  for index, seconds in brigade.measure(yard, shorter, panels) {
-    absences[places[index]].others = Score { lineup: shorter[index], seconds }
-  }
-
-  absences
+  times = brigade.measure(yard, shorter, panels)
+  List.filled_by(lineup.size, place => Absence {
+    painter: lineup[place],
+    others: places.find(place)
+      .map(index => Score { lineup: shorter[index], seconds: times[index] }),
+  })
 }
 
 // Returns the absences of the lineup that's recommended once this is done. A painter can hold the
 // others up, and the recommendation has to be the best that was tried. So if a shorter lineup is
 // quicker, it goes to the top of the ranking, and its own absences are tried in turn.
 pub fn run(yard: Yard, edit ranked: Ranking, panels: Positive) -> List<Absence> {
+  proved require every score in ranked.scores { is_workable(score.lineup, yard) }
+
+  claim are_absences_of(result, ranked.recommended().lineup, yard)
+  claim before brigade.measure(in_yard, _, order_size) { in_yard == yard and order_size == panels }
+
+  // Nothing that was measured, here or before, was quicker than the recommended lineup.
+  claim ranked.recommended().seconds <= (old ranked).recommended().seconds
+  claim every brigade.measure(_, _, _) returned found {
+    every seconds in found { ranked.recommended().seconds <= seconds }
+  }
+
+  // The ranking keeps all that it had, and only gains lineups that were measured to be quicker.
+  claim ranked == old ranked or ranked.recommended().seconds < (old ranked).recommended().seconds
+  claim every score in old ranked.scores { ranked.scores.has(score) }
+  claim every score in ranked.scores {
+    is_workable(score.lineup, yard)
+      and ((old ranked.scores).has(score)
+        or score.seconds < (old ranked).recommended().seconds
+          and was_measured(score.lineup, score.seconds))
+  }
+
   loop {
+    invariant ranked == old ranked or ranked.scores[0].seconds < (old ranked).scores[0].seconds
+    invariant every brigade.measure(_, _, _) returned found {
+      every seconds in found { ranked.scores[0].seconds <= seconds }
+    }
+
+    invariant every score in old ranked.scores { ranked.scores.has(score) }
+    invariant every score in ranked.scores {
+      is_workable(score.lineup, yard)
+        and ((old ranked.scores).has(score)
+          or score.seconds < (old ranked).scores[0].seconds
+            and was_measured(score.lineup, score.seconds))
+    }
+
     best = ranked.recommended()
     absences = measure(yard, best.lineup, panels)
     scores = absences.filter_map(absence => absence.others)

@@ -111,6 +111,15 @@ fn close_up(title: Str, yard: Yard, score: Score, options: Options) -> Text {
   parts.join("\n")
 }
 
+// It's the search's ranking, or with --absences, what they left of it.
+spec fn is_final(shown: Ranking, options: Options) -> Bool {
+  if options.absences {
+    last absences.run(_, left, _) returned _ and shown == left
+  } else {
+    last search.run returned ranked and shown == ranked
+  }
+}
+
 fn compare(yard: Yard, options: Options) -> u8 {
   // Every lineup that was chosen is measured on the whole order, and only a search adds others.
   claim before search.run(in_yard, first, tries, panels) {
@@ -123,22 +132,40 @@ fn compare(yard: Yard, options: Options) -> u8 {
 
   claim search.run.calls.size <= 1
 
-  // The recommendation is made from that ranking, and so is the close-up under that title.
-  claim before comparison.recommendation(in_yard, shown, panels) {
-    in_yard == yard
+  // Absences are only tried if they're asked for. They start from that ranking, on the same order.
+  claim before absences.run(in_yard, given, panels) {
+    options.absences
+      and in_yard == yard
       and panels == options.panels
       and last search.run returned ranked
-      and shown == ranked
+      and given == ranked
+  }
+
+  claim absences.run.calls.size <= 1
+
+  // The recommendation is made from the final ranking, and so are the table of absences and the
+  // close-up under that title.
+  claim before comparison.recommendation(in_yard, shown, panels) {
+    in_yard == yard and panels == options.panels and is_final(shown, options)
+  }
+
+  claim before comparison.absence_table(in_yard, shown, rows, panels) {
+    in_yard == yard
+      and panels == options.panels
+      and is_final(shown, options)
+      and last absences.run returned found
+      and rows == found
   }
 
   claim before close_up(title, in_yard, score, _) {
     in_yard == yard
       and if title == "RECOMMENDED" {
-        last search.run returned ranked and score == ranked.recommended()
+        last comparison.recommendation(_, shown, _) returned _ and score == shown.recommended()
       }
   }
 
   claim if result == 0 { comparison.recommendation called }
+  claim if result == 0 and options.absences { comparison.absence_table called }
 
   if not brigade.fits_on_clock(yard, options.panels) {
     return io.report(1, "paintline: the order could take more seconds than the clock can count")

@@ -30,6 +30,8 @@ pub fn Ranking.new(lineups: [Lineup], times: [Int]) -> Ranking {
 pub fn Ranking.add_best(edit self, take score: Score) {
   require score.seconds < @scores[0].seconds
 
+  claim @scores == [score] + old @scores
+
   @scores.insert(0, score)
 }
 

@@ -29,7 +29,7 @@ pub fn opening(yard: Yard, tries: Positive) -> List<Lineup> {
   found
 }
 
-spec fn was_measured(lineup: Lineup, seconds: Int) -> Bool {
+pub spec fn was_measured(lineup: Lineup, seconds: Int) -> Bool {
   any brigade.measure(_, batch, _) returned found {
     any index in 0..batch.size { batch[index] == lineup and found.get(index) == seconds }
   }
