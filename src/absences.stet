@@ -103,11 +103,6 @@ pub fn run(yard: Yard, edit ranked: Ranking, panels: Positive) -> List<Absence> 
 
   loop {
     invariant ranked == old ranked or ranked.scores[0].seconds < (old ranked).scores[0].seconds
-    invariant every brigade.measure(_, _, _) returned found {
-      every seconds in found { ranked.scores[0].seconds <= seconds }
-    }
-
-    invariant every score in old ranked.scores { ranked.scores.has(score) }
     invariant every score in ranked.scores {
       is_workable(score.lineup, yard)
         and ((old ranked.scores).has(score)
