@@ -11,6 +11,20 @@ set -e
 "$PROGRAM" crew --tries 20 --panels 50 | diff first -
 grep -q '^Tried 20 lineups' first
 
+# The largest crew has a row for each absence.
+"$PROGRAM" crew --tries 2 --panels 50 --absences > report
+test "$(grep -Ec '^p[0-9]+ .*%$' report)" = 256
+
+# A panel that's one step is left to the last painter. So here the line is quicker each time the
+# last one is off, until only the first is left, which is the most rounds that absences can take.
+{
+  echo "stage lacquering 1"
+  for number in $(seq 256); do echo "painter p$number $number"; done
+} > crew
+"$PROGRAM" crew --lineup "$(seq -s , -f p%g 256)" --panels 1 --absences > report
+grep -q '^Tried 256 lineups' report
+grep -q '^Recommended: p1, ' report
+
 # A search of the largest crew, in which neither slowest first nor its reverse is workable.
 {
   printf 'stage priming 8 in steps of 4\nstage coloring 40\nstage lacquering 12 in steps of 4\n'
