@@ -8,6 +8,7 @@ the highest output, and charts where the panels change hands.
     tmp/main                            # every lineup of the standard yard
     tmp/main yards/specialists.txt      # a yard where slowest first isn't best
     tmp/main yards/apprentices.txt      # a crew who aren't all trained for every stage
+    tmp/main --absences                 # what it costs when each painter is off
     tmp/main --lineup Chandra,Asha,Dawood,Bilal --lineup Bilal,Dawood,Asha --panels 50 --rows 24
 
 `--help` lists the options. The report ranks the lineups, and then shows the best and the worst up
@@ -68,6 +69,21 @@ stages may all come before those of anyone behind them. That leaves five of this
     4   Asha,Bilal,Chandra,Dawood  80h 58m 48s     2.470  ██████████▎
     5   Chandra,Bilal,Asha,Dawood  88h 48m 28s     2.252  █████████▍
 
+## When a painter is off
+`--absences` also tries the recommended lineup without each of its painters, on the whole order, and
+doesn't use up `--tries`. `tmp/main yards/apprentices.txt --absences` adds this to the report:
+
+    If one painter is off, and the others keep their order:
+    without          time  per hour  output kept
+    Bilal     63h 31m 12s     3.149        82.3%
+    Asha      80h 58m 48s     2.470        64.6%
+    Chandra   88h 48m 28s     2.252        58.9%
+    Dawood   not workable
+
+"Output kept" is a share of the recommended lineup's output. A slow painter can hold the others up, so
+the line is sometimes quicker without them. Then that shorter lineup joins the ranking and is
+recommended, even with `--lineup`, and the table shows its absences instead.
+
 ## Large crews
 If the crew has more orders than `--tries`, paintline searches: it keeps varying the best lineups that
 it has measured, as NOTES.md describes. That may miss the best order. slow/search.sh draws crews of
@@ -98,6 +114,7 @@ line uses. A thread works in many lineups at once, so that it seldom has to slee
 | order.stet, rehearsal.stet, seating.stet, proofs/ | The rules of a whole order, and their proofs. The command runs none of this |
 | workable.stet, lineups.stet | Which lineups can work, and finding those orders of the crew |
 | search.stet, ranking.stet | Which lineups are tried in a large crew, and which is best |
+| absences.stet | The recommended lineup without each of its painters |
 | comparison.stet, chart.stet, balance.stet, format.stet | The report |
 
 ## How long it takes
@@ -113,6 +130,10 @@ running holds up both neighbors. These are from a virtual machine with four AMD 
 | The same, `--panels 2000000` | four, idle | usually about 40 s, and at best 18 s |
 | A search of 720 lineups of 8 painters | four, idle | about 0.5 s |
 | A search of 720 lineups of 256 painters, on 2,050 steps | four, idle | about 8 s |
+| `--absences` for a lineup of those 256 painters | four, idle | about 1 s more |
+
+Absences are tried again each time that a shorter lineup is recommended. With 256 painters given
+fastest first, that took 46 s for 56 shorter lineups, and 2 minutes for 255, which is the most.
 
 A virtual machine's host matters too. Runs were up to eight times slower while it took the cores
 away, which `top` shows as steal. None of this changes the report.
@@ -152,12 +173,17 @@ place in a lineup, and addresses its mail to the painter at the other end. The c
 it has no clock, and shares nothing else but the tray for its timesheet and the means to wake a thread.
 
 **The recommendation.** Every lineup that's tried is workable, has each of its painters in one place,
-and is run on the whole order, in the yard that was read. With `--lineup`, those are the ones that
-were given, and no others. Without it, they're orders of the whole crew, and at most `--tries` of
-them. Each is ranked by the time on its own last painter's timesheet, which is handed in and collected
-unaltered. No time that was measured, in any round of a search, is shorter than that of the
+and is run on the whole order, in the yard that was read. Apart from absences, those are just the ones
+that were given with `--lineup`, or without it, at most `--tries` orders of the whole crew. Each is
+ranked by the time on its own last painter's timesheet, which is handed in and collected unaltered.
+No time that was measured, in any round of a search or for an absence, is shorter than that of the
 recommended lineup. Every lineup paints the same order, so that's the highest output. Spelling a
 lineup out as names is only tested.
+
+**Absences** are only tried with `--absences`. There's one for each painter of the recommended lineup,
+from first to last. It has a time just if the others, in the same order, are workable, and that's the
+time that was measured for them, on the same yard and order. The ranking is left as it was unless one
+is quicker than the recommended lineup, and it only gains lineups that are.
 
 ## What's checked on every run
 - Every place in a lineup hands in a timesheet, only when its shift is over, and it's collected from
@@ -175,4 +201,6 @@ lineup out as names is only tested.
   their sequence. These are compared with going through every order, for crews of up to six.
 - That a search tries no order twice, opens with slowest first and its reverse, gets near the best,
   and goes the same way on every run.
+- That the time printed for an absence is the one that a separate run with `--lineup` prints, and
+  which shorter lineup is recommended if several are quicker.
 - Working out the figures, charts and verdicts of the report, and printing it.
