@@ -133,7 +133,8 @@ running holds up both neighbors. These are from a virtual machine with four AMD 
 | `--absences` for a lineup of those 256 painters | four, idle | about 1 s more |
 
 Absences are tried again each time that a shorter lineup is recommended. With 256 painters given
-fastest first, that took 46 s for 56 shorter lineups, and 2 minutes for 255, which is the most.
+fastest first, that happened 56 times on one yard, and took 46 s. On another it happened 255 times,
+which is the most that it can, and took 2 minutes.
 
 A virtual machine's host matters too. Runs were up to eight times slower while it took the cores
 away, which `top` shows as steal. None of this changes the report.
