@@ -1,0 +1,47 @@
+# Reviews
+
+## 2027-01-09, at 9377e07
+**No bug was found.**
+
+### For the owner to decide
+NOTES.md or README.md names each of these gaps, so none counts as a bug. The worst comes first.
+
+1. **`--absences` can answer for a different lineup, and doesn't say so.** Run
+   `--lineup Dawood,Chandra,Asha,Bilal --absences`. The line is quicker without Bilal, so the report
+   recommends `Dawood,Chandra,Asha`, and the table is for those three. Its "without Dawood" row means
+   without Dawood *and* Bilal, under the heading "If one painter is off". The four who were asked about
+   get no table, and no sentence says that Bilal was dropped. It happens without `--lineup` too: on the
+   standard stages with `Asha 54`, `Chandra 36` and `Imran 600 - - -`, the option changes the
+   recommendation from `Imran,Asha,Chandra` to `Asha,Chandra`. That report opens "Tried 5 lineups.
+   That's every order of the crew that's workable", though the crew has four. Should the report say who
+   was left out, or keep the table of the lineup that was first recommended?
+2. **A search of a large crew can fall well short.** README.md's figures, about 0.3% below the best on
+   average, are for eight painters. Give painter `i`, from 1, the pace `25 + 37 * i % 86` in the standard
+   yard. With 20 painters, the default run recommends 14.263 panels an hour, and `--tries 10000` finds
+   15.572, so it's at least 8% short. With 60, it's 21.080 against 23.990, or 12% short. The report only
+   says "That isn't every order of the crew", which it also says when a search has tried every workable
+   order. Should it say when more `--tries` could help?
+3. **"The worst that was tried" leaves out the absences.** With just `--absences`, the report says
+   "That's 47.2% more than the worst that was tried", meaning 2.762 panels an hour. The table right
+   below it has a lineup that made 2.514.
+4. **Repeated absences are slow for the largest crews, even without `--lineup`.** With 256 stages of 3
+   units, and 256 painters who are each trained for their own stage and the next, at paces drawn from 5
+   to 50, a default run took 3 s. With `--absences` it dropped 38 painters, and took 54 s with nothing
+   printed until the end.
+5. **A mistyped number of units can use up the machine's memory.** The standard yard with
+   `stage coloring 26000000` and `--panels 5` took 2 GB. With 10^13 units, the run ends at once with exit
+   code 102. Sizes in between, which the system may grant and then kill, weren't tried.
+
+### What was tried
+- 3,000 random yards of up to five painters, with apprentices, ties and slow walks, against a separate
+  simulation with one clock. They covered every order, searches and `--lineup`, all with `--absences`.
+  The lineups tried, times, recommendation, absences, shares, handover points, intervals and whether
+  handovers settle all agreed. On 100 crews of seven or eight, the count of lineups agreed with going
+  through every order.
+- 600 orders that only just fit on the clock, and the largest `--tries`, `--top` and `--rows`.
+- 256 and 257 painters, 100,000 stages, 100,000 charted panels, and all 362,880 orders of nine painters.
+- One search, 120 times on one, two and four busy cores, and a run that was stopped and continued. The
+  reports were the same each time, and nothing jammed.
+- Yards with CR LF, bad UTF-8, no-break spaces, and names in other scripts or with dashes. A yard cut
+  short at every byte, one written twice over, one read through a link or a pipe, and the report given
+  as a yard. Empty names and control characters in `--lineup`, and a full disk for the output.
