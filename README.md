@@ -145,51 +145,49 @@ lineup, about 64 for each panel. So 256 painters on a million steps take 4.3 GB,
 `--panels 100000` take 420 MB. Nothing checks beforehand that a run will fit.
 
 ## What's proved
-The proofs are about calls that return, so they don't rule out a panic or running out of memory.
+The proofs don't rule out a panic or running out of memory. They start from the yard as it was read,
+and stop short of the printed report.
 
-**Over a whole order,** for any yard, workable lineup and number of panels, and whatever order the
-painters act in:
-- Nobody paints a step of a stage that they aren't trained for, or has a panel outside their stages.
-- Every panel gets each step exactly once, and in order. The steps are the yard's own: they cover
-  each unit once, are as long as the stage's uninterruptible steps, and take the painter's time.
-- A panel only changes hands between steps, and a step is done in one go.
-- Nobody overtakes. Whenever a painter is past a point between steps, so is the painter ahead,
-  whether they're painting, waiting or walking. A step only starts on a panel once it has ended on
-  the panel before.
-- A painter who has a panel never waits or stops unless the one ahead is in the way, or their last
-  stage has ended. The panel changes hands as soon as that one has walked back to it, and it's between
-  steps.
-- No message is lost or taken twice. Until the order is done somebody can always act, and nobody
-  can act forever. Nobody is handed a panel that they can't bring to where it's wanted.
-- The order can only go one way, and the painters' timesheets say how it went.
+**The rules of the line** are proved of a rehearsal. That runs the painters' real code without
+threads, one action at a time, in any order. For any yard, workable lineup and number of panels:
+- Nobody paints a stage that they aren't trained for, or has a panel outside their stages.
+- Every panel gets each unit of work exactly once and in order, at the pace of whoever paints it.
+- A step is done in one go, and a panel only changes hands between steps.
+- Nobody overtakes, whether they're painting, waiting or walking. A step only starts on a panel once it
+  has ended on the panel before.
+- A painter who has a panel keeps painting, unless the one ahead is in the way or their own last stage
+  has ended. They hand it over as soon as it's between steps and the one ahead has walked back to it.
+- The line never jams, and the order gets finished. No message between neighbors is lost or taken twice.
+- The result is the same whichever painter acts first, and each painter's timesheet says what they did.
 
-Those are proved of a rehearsal, which runs one lineup's real shifts a task at a time, with plain
-slots for links. To carry them over to the threads, it's proved that a task uses a link once at
-most, that a real link takes and gives messages as a slot does, and that a thread gives its shifts
-the same links, route, starting point and number of panels. That the threads then behave as some
-rehearsal would is an argument, which rests on the runtime's locks. It isn't checked by the prover.
+It isn't proved that the threads behave as a rehearsal does. That's tested, and rests on the runtime's
+locks. What's proved is that a thread sets its painter up in the same way, that messages are passed
+unaltered, and that an action sends or takes at most one.
 
-**Only neighbors shake hands.** A painter's thread only uses the links on either side of its own
-place in a lineup, and addresses its mail to the painter at the other end. The compiler checks that
-it has no clock, and shares nothing else but the tray for its timesheet and the means to wake a thread.
+**Only neighbors shake hands.** A painter's thread only exchanges messages with the painters on either
+side of them in a lineup. It has no clock, and shares nothing else but a place to hand in its
+timesheet and the means to wake a thread.
 
-**The recommendation.** Every lineup that's tried is workable, has each of its painters in one place,
-and is run on the whole order, in the yard that was read. Apart from absences, those are just the ones
-that were given with `--lineup`, or without it, at most `--tries` orders of the whole crew. Each is
-ranked by the time on its own last painter's timesheet, which is handed in and collected unaltered.
-No time that was measured, in any round of a search or for an absence, is shorter than that of the
-recommended lineup. Every lineup paints the same order, so that's the highest output. Spelling a
-lineup out as names is only tested.
+**The recommendation**
+- Every lineup that's tried is workable, has nobody in two places, and paints the whole order.
+- The ranking has just the lineups that were given with `--lineup`, or without it, at most `--tries`
+  orders of the whole crew. Only `--absences` can add to it.
+- A lineup is ranked by the time at which its own last painter finished.
+- No lineup that was measured, in a search or for an absence, has a higher output than the recommended
+  one. An order that wasn't tried may be better.
 
-**Absences** are only tried with `--absences`. There's one for each painter of the recommended lineup,
-from first to last. It has a time just if the others, in the same order, are workable, and that's the
-time that was measured for them, on the same yard and order. The ranking is left as it was unless one
-is quicker than the recommended lineup, and it only gains lineups that are.
+**Absences**
+- They're only tried with `--absences`.
+- There's one for each painter of the lineup that's recommended in the end, from first to last.
+- It has a time if the others, in the same order, are workable, and otherwise it has none. The time is
+  the one that was measured for them, on the same yard and number of panels.
+- The ranking loses nothing, and only gains lineups that were measured to be quicker than the one that
+  was first recommended.
 
 ## What's checked on every run
-- Every place in a lineup hands in a timesheet, only when its shift is over, and it's collected from
-  the right tray. The proof of the recommendation relies on this.
-- A link never holds two messages.
+- Every painter in a lineup hands in a timesheet, only after their last panel, and it isn't mixed up
+  with another. The proof of the recommendation relies on this.
+- Two neighbors in a lineup never have more than one message waiting between them.
 - A charted lineup takes the same time when it's run again.
 
 ## What's only tested
@@ -197,11 +195,14 @@ is quicker than the recommended lineup, and it only gains lineups that are.
   are compared with the rehearsal and with a plain model that has one clock, on small generated
   yards and under simulated schedules. Scripts run 256 painters and a line of 5 million steps.
 - That an order which is accepted never overflows the clock.
-- Reading a yard and the names in `--lineup`, and the reason that's given for an unworkable lineup.
+- Reading a yard and the names in `--lineup`, that a workable lineup is accepted, and the reason that's
+  given for an unworkable one.
 - That a workable order is found if there is one, that none is missed when all are to be tried, and
   their sequence. These are compared with going through every order, for crews of up to six.
-- That a search tries no order twice, opens with slowest first and its reverse, gets near the best,
-  and goes the same way on every run.
+- That a search uses its tries, ranks every order that it tries, tries none twice, opens with slowest
+  first and its reverse, and goes the same way on every run.
+- That a search gets near the best, for a small crew. With 20 or 60 painters it can fall well short,
+  as REVIEWS.md shows.
 - That the time printed for an absence is the one that a separate run with `--lineup` prints, and
   which shorter lineup is recommended if several are quicker.
-- Working out the figures, charts and verdicts of the report, and printing it.
+- Working out the figures, charts and verdicts of the report, spelling lineups as names, and printing it.
