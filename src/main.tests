@@ -228,3 +228,13 @@ test "if the line is quicker with a painter off, that lineup is recommended" wit
     expect report.contains("RECOMMENDED: Asha\n")
   })
 }
+
+test "an absence that's slower than the whole ranking doesn't make the report wrong"
+    with scenarios {
+  with_tool(() => {
+    report = run_command("--absences --top 1").stdout
+    expect rows_under(report, "lineup, first to last")[2][5] == "2.762"
+    expect rows_under(report, "without").any(row => row[4] == "2.514")
+    expect report.contains("\nThat's 47.2% more than the worst in the ranking.\n")
+  })
+}
