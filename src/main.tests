@@ -180,9 +180,7 @@ fn rows_under(report: Str, heading: Str) -> List<List<Str>> {
   lines[at + 1..at + size].map(line => line.words().list())
 }
 
-test "each absence has the time and output that --lineup gives" (sketch: model.Sketch)
-    with scenarios {
-  shop = sketch.yard()
+fn yard_text(shop: Yard) -> Text {
   var text = "walk {shop.walk}"
   for stage in shop.stages {
     text.add("\nstage s {stage.units} in steps of {stage.step_units}")
@@ -195,8 +193,13 @@ test "each absence has the time and output that --lineup gives" (sketch: model.S
     }
   }
 
+  text
+}
+
+test "each absence has the time and output that --lineup gives" (sketch: model.Sketch)
+    with scenarios {
   with_tool(() => {
-    write_file("drawn", text)
+    write_file("drawn", yard_text(sketch.yard()))
     command = "drawn --panels {sketch.panels}"
     report = run_command("{command} --absences --tries 6 --top 1").stdout
     recommended = rows_under(report, "lineup, first to last")[0][1].split(',').list()
@@ -236,5 +239,35 @@ test "an absence that's slower than the whole ranking doesn't make the report wr
     expect rows_under(report, "lineup, first to last")[2][5] == "2.762"
     expect rows_under(report, "without").any(row => row[4] == "2.514")
     expect report.contains("\nThat's 47.2% more than the worst in the ranking.\n")
+  })
+}
+
+// Adds up the words of a time, such as "3h 00m 09s". It's 0 if the line has none.
+fn seconds_in(line: Str) -> Int {
+  var seconds = 0
+  for word in line.words() {
+    for (suffix, unit) in [("h", 3600), ("m", 60), ("s", 1)] {
+      if word.strip_suffix(suffix)?.to_int() is some(count) { seconds += count * unit }
+    }
+  }
+
+  seconds
+}
+
+test "the gain is over the slowest of the lineups that its sentence speaks of" (
+  sketch: model.Sketch,
+) with scenarios {
+  with_tool(() => {
+    write_file("drawn", yard_text(sketch.yard()))
+    report = run_command("drawn --panels {sketch.panels} --tries 6 {each("", "--absences")}").stdout
+    (figures, _) = report.cut_text("Each row is a panel")
+    (ranking, _) = figures.cut_text("Recommended:")
+    sentence = figures.lines().first_where(line => line.contains("more than the worst")) else return
+
+    // Unless it keeps to the ranking, it speaks of every lineup that's shown.
+    meant = if sentence.contains("ranking") { ranking } else { figures }
+    times = meant.lines().map(line => seconds_in(line)).filter(seconds => seconds > 0).sorted()
+    (best, worst) = (times[0], times[times.size - 1])
+    expect sentence.starts_with("That's {format.percent(worst - best, best)} more")
   })
 }
