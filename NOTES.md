@@ -59,8 +59,8 @@
   - If any of those lineups is quicker than the recommended one, the quickest (the first in the table,
     if they tie) joins the ranking and its count, and is recommended. Its own absences are then tried
     in the same way, until none is quicker. The table is for the lineup that's recommended in the end.
-  - The other shorter lineups are left out of the ranking, its count, its ties and "the worst that was
-    tried".
+  - The other shorter lineups are left out of the ranking, its count, its ties and "the worst in the
+    ranking".
 - An unworkable `--lineup` exits with 2, and gives the lineup and one fault, though it may have more.
   Without `--lineup`, a crew that has no workable order exits with 1.
 - A painter needs at least one number, and no `-` between two numbers. A line with a `-` needs an

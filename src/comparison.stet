@@ -67,7 +67,7 @@ pub fn recommendation(yard: Yard, ranking: Ranking, panels: Positive) -> Text {
 
   if worst.seconds > best.seconds {
     gain = format.percent(worst.seconds - best.seconds, best.seconds)
-    text.add("That's {gain} more than the worst that was tried.\n")
+    text.add("That's {gain} more than the worst in the ranking.\n")
   }
 
   text

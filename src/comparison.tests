@@ -40,7 +40,7 @@ test "the recommendation mentions ties, and the gain over the worst" {
   expect recommendation(shop, sample(), 10) == """
     Recommended: b,a,c, at 10.000 panels an hour.
     It ties with 1 other lineup.
-    That's 100.0% more than the worst that was tried.
+    That's 100.0% more than the worst in the ranking.
 
     """
   expect recommendation(shop, Ranking.new([[2]], [60]), 1)

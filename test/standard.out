@@ -15,7 +15,7 @@ Tried 24 lineups. That's every order of the crew.
 * slowest first
 
 Recommended: Bilal,Dawood,Asha,Chandra, at 4.066 panels an hour.
-That's 47.2% more than the worst that was tried.
+That's 47.2% more than the worst in the ranking.
 
 Each row is a panel, and each band on it is one painter's work, marked with
 their initial. [==] is a step that can't be interrupted.

@@ -9,7 +9,7 @@ Tried 5 lineups. That's every order of the crew that's workable.
 5   Chandra,Bilal,Asha,Dawood  88h 48m 28s     2.252  █████████▍
 
 Recommended: Bilal,Asha,Chandra,Dawood, at 3.825 panels an hour.
-That's 69.8% more than the worst that was tried.
+That's 69.8% more than the worst in the ranking.
 
 If one painter is off, and the others keep their order:
 without          time  per hour  output kept

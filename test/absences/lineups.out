@@ -6,7 +6,7 @@ Tried 2 lineups. That isn't every order of the crew.
 2   Chandra,Asha,Bilal     9h 22m 52s     2.132  ██████████▋
 
 Recommended: Bilal,Asha,Chandra, at 3.175 panels an hour.
-That's 48.9% more than the worst that was tried.
+That's 48.9% more than the worst in the ranking.
 
 If one painter is off, and the others keep their order:
 without         time  per hour  output kept

@@ -10,7 +10,7 @@ Tried 24 lineups. That's every order of the crew.
 * slowest first
 
 Recommended: Bilal,Dawood,Asha,Chandra, at 4.066 panels an hour.
-That's 47.2% more than the worst that was tried.
+That's 47.2% more than the worst in the ranking.
 
 If one painter is off, and the others keep their order:
 without         time  per hour  output kept

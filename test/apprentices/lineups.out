@@ -6,7 +6,7 @@ Tried 2 lineups. That isn't every order of the crew.
 2   Asha,Bilal,Chandra     3m 28s    69.231  ███████████████▏
 
 Recommended: Asha,Chandra, at 72.727 panels an hour.
-That's 5.1% more than the worst that was tried.
+That's 5.1% more than the worst in the ranking.
 
 Each row is a panel, and each band on it is one painter's work, marked with
 their initial. [==] is a step that can't be interrupted.
