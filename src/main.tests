@@ -271,3 +271,20 @@ test "the gain is over the slowest of the lineups that its sentence speaks of" (
     expect sentence.starts_with("That's {format.percent(worst - best, best)} more")
   })
 }
+
+test "the report says that every workable order was tried exactly when it was" (
+  sketch: model.Sketch,
+) with scenarios {
+  shop = sketch.yard()
+  count = model.workable_orders(shop, lineups.slowest_first(shop)).size
+  tries = each(1, max(1, count - 1), count, count + 1)
+  with_tool(() => {
+    write_file("drawn", yard_text(shop))
+    report = run_command("drawn --panels 1 --tries {tries} --top {count}").stdout
+    rows = rows_under(report, "lineup, first to last").filter(row => row[0] != "*")
+    is_finished = Set.of(rows.map(row => row[1])).size == count
+    lines = report.lines()
+    expect lines[1].contains("That's every order of the crew") == is_finished
+    expect lines[2] == if is_finished { "" } else { "A larger --tries may find a better one." }
+  })
+}
