@@ -21,6 +21,7 @@
    painter's first, and nobody's stages all come before those of anyone behind them.
 9. Each time in the table of absences is just what `--lineup` gives for that shorter lineup, with the
    same yard and `--panels`.
+10. Without `--lineup`, the report says that every workable order was tried exactly when it was.
 
 ## Other rules that a user would notice
 - Time is in whole seconds. A single unit of work is never split, so a takeover waits for its end.
@@ -39,10 +40,8 @@
 - "Slowest" means the most seconds per unit, over all the units that the painter is trained for.
   Equals keep the yard's order.
 - If the crew has at most `--tries` orders, workable or not, every workable one is tried. Those that
-  are the fewest swaps of neighbors from slowest first come first. If any was skipped, the report
-  says "That's every order of the crew that's workable."
-- If it has more, a search tries `--tries` workable orders, or all of them if there are fewer. Either
-  way, the report says "That isn't every order of the crew."
+  are the fewest swaps of neighbors from slowest first come first.
+- If it has more, a search tries `--tries` workable orders, or all of them if there are fewer.
   - It opens with slowest first and its reverse, where they're workable, and then an order that's
     workable if any is: each place goes to whoever can take it and whose training ends soonest.
   - It goes on in rounds of 48 lineups, or one for each painter, or an eighth of all so far,
@@ -50,6 +49,8 @@
     are drawn from a fixed seed.
   - While the draws give orders that are unworkable or already tried, it draws on more than 16. If
     they still don't fill the round, other workable orders do.
+- Without `--lineup`, the report says "That's every order of the crew that's workable" if the only
+  orders left untried are unworkable, even if that took a search's last try.
 - Of lineups that tie, the first that was tried is recommended.
 - `--lineup` may leave painters out. A lineup that's given twice is tried once. The report never says
   "that's workable" of a run with `--lineup`, even if that lists every workable order.

@@ -8,15 +8,17 @@ import ./yard { Positive, Yard }
 
 const bar_width = 16
 
-// `is_exhaustive` says that the only orders to be skipped were unworkable.
-pub fn introduction(yard: Yard, ranking: Ranking, panels: Positive, is_exhaustive: Bool) -> Text {
+// `is_as_given` says that the lineups came from --lineup, so that --tries had no part in it.
+pub fn introduction(yard: Yard, ranking: Ranking, panels: Positive, is_as_given: Bool) -> Text {
   tried = ranking.scores.map(score => score.lineup)
   extent = if lineups.has_every_order(yard, tried) {
     "That's every order of the crew."
-  } else if is_exhaustive {
+  } else if is_as_given {
+    "That isn't every order of the crew."
+  } else if lineups.order_not_among(yard, tried) is none {
     "That's every order of the crew that's workable."
   } else {
-    "That isn't every order of the crew."
+    "That isn't every order of the crew.\nA larger --tries may find a better one."
   }
 
   """

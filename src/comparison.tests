@@ -7,14 +7,23 @@ fn sample() -> Ranking {
   )
 }
 
-expect introduction(shop, sample(), 1, is_exhaustive: each(false, true))
+expect introduction(shop, sample(), 1, is_as_given: each(false, true))
   == "An order of 1 panel, with 6 units of work on each.\nTried 6 lineups. That's every order of the crew.\n"
 
 test "the introduction says whether the orders that were skipped were all unworkable" {
-  one = Ranking.new([[0, 1, 2]], [60])
-  expect introduction(shop, one, 1, is_exhaustive: true)
+  relay = Yard.parse("stage x 1\nstage y 1\npainter a 1 -\npainter b - 1")
+  one = Ranking.new([[0, 1]], [60])
+  expect introduction(relay, one, 1, is_as_given: false)
     .ends_with("Tried 1 lineup. That's every order of the crew that's workable.\n")
-  expect introduction(shop, one, 1, is_exhaustive: false)
+  expect introduction(relay, one, 1, is_as_given: true)
+    .ends_with("Tried 1 lineup. That isn't every order of the crew.\n")
+}
+
+test "more tries are only suggested after a search" {
+  one = Ranking.new([[0, 1, 2]], [60])
+  expect introduction(shop, one, 1, is_as_given: false)
+    .ends_with("That isn't every order of the crew.\nA larger --tries may find a better one.\n")
+  expect introduction(shop, one, 1, is_as_given: true)
     .ends_with("Tried 1 lineup. That isn't every order of the crew.\n")
 }
 

@@ -163,3 +163,12 @@ pub fn can_try_every_order(yard: Yard, tries: Positive) -> Bool {
 pub fn has_every_order(yard: Yard, lineups: [Lineup]) -> Bool {
   order_count(yard) == lineups.count(lineup => lineup.size == yard.painters.size)
 }
+
+// Returns a workable order of the whole crew that isn't one of these lineups, if there is one.
+pub fn order_not_among(yard: Yard, lineups: [Lineup]) -> Lineup? {
+  claim if result is some(order) { is_workable_order(order, yard) and not lineups.has(order) }
+
+  // If there are more orders than lineups, then one more than the lineups is enough to find it.
+  seen = Set.of(lineups)
+  workable_orders(yard, lineups.size + 1).first_where(order => not seen.has(order))
+}

@@ -76,6 +76,20 @@ test "the workable orders are found, each once" (training: Training) {
   check_workable_orders(training.yard())
 }
 
+test "whichever workable order is missing from some lineups is found" (
+  training: Training,
+  pick: Size,
+) {
+  shop = training.yard()
+  orders = model.workable_orders(shop, slowest_first(shop)).map(order => Lineup(order))
+  expect order_not_among(shop, orders) is none
+  if orders.is_empty() { return }
+
+  var others = copy orders
+  missing = others.remove(pick % orders.size)
+  expect order_not_among(shop, others) == missing
+}
+
 test "they're found for every crew of four on four stages" {
   var kinds = List<(Int, Int)>()
   for last in 0..4 {

@@ -184,7 +184,7 @@ fn compare(yard: Yard, options: Options) -> u8 {
   var ranked = search.run(yard, first, tries, options.panels)
   costs = if options.absences { absences.run(yard, edit ranked, options.panels) } else { none }
   var sections: List<Text> = [
-    comparison.introduction(yard, ranked, options.panels, is_exhaustive: plan is :every_order),
+    comparison.introduction(yard, ranked, options.panels, is_as_given: plan is :as_given),
     comparison.output_chart(yard, ranked, options.panels, options.top),
     comparison.recommendation(yard, ranked, options.panels),
   ]

@@ -38,6 +38,7 @@ grep -q '^Recommended: p1, ' report
 timeout 60 "$PROGRAM" crew --panels 20 > first
 STET_CORES=2 timeout 60 "$PROGRAM" crew --panels 20 | diff first -
 grep -q "^Tried 720 lineups. That isn't every order of the crew.$" first
+grep -q '^A larger --tries may find a better one.$' first
 
 # Slowest first, each painter's share settles in proportion to their speed.
 printf 'stage coloring 600000\npainter a 6\npainter b 3\npainter c 2\n' > line

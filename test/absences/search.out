@@ -1,5 +1,6 @@
 An order of 20 panels, with 60 units of work on each.
 Tried 1 lineup. That isn't every order of the crew.
+A larger --tries may find a better one.
 
     lineup, first to last            time  per hour
 1*  Bilal,Dawood,Asha,Chandra  5h 12m 36s     3.839  ████████████████

@@ -1,5 +1,5 @@
 An order of 6 panels, with 18 units of work on each.
-Tried 1 lineup. That isn't every order of the crew.
+Tried 1 lineup. That's every order of the crew that's workable.
 
     lineup, first to last                                  time  per hour
 1   Asha,Bilal,Chandra,Dawood,Esha,Farid,Gul,Hina,Imran  7m 12s    50.000  ████████████████
