@@ -99,6 +99,22 @@ with the best of all 40,320 orders. It found this, for 20 crews of each kind:
 
 In the crews with apprentices, each painter had a chance of 3 in 8 of getting a drawn run of stages.
 
+A larger crew falls further short, above all with apprentices. On the same stages, give painter `i`,
+from 1, the pace `25 + 37 * i % 86`. These are panels an hour, and the best order may be better still:
+
+| Crew | By default | `--tries 6000` | Short by at least |
+|-|-|-|-|
+| 12 | 10.929 | 11.021 | 0.8% |
+| 20 | 14.263 | 15.519 | 8% |
+| 40 | 19.277 | 20.815 | 7% |
+| 60 | 21.080 | 23.397 | 9% |
+| 8, and four apprentices with `- - 30 -` | 11.419 | 12.958 | 11% |
+| 40, and one with `- 110 110 110` | 18.731 | 24.399 | 23% |
+| 40, and two with `- 110 110 110` | 18.692 | 26.270 | 28% |
+
+So give two such crews more tries before you compare them. Whenever a search leaves a workable order
+untried, the report says "A larger --tries may find a better one."
+
 ## How it works
 Each painter is a thread, and keeps their own simulated time. A handover is one exchange between two
 neighbors: the one ahead says when they left each step and turned back, and the one behind works out
@@ -201,8 +217,8 @@ timesheet and the means to wake a thread.
   their sequence. These are compared with going through every order, for crews of up to six.
 - That a search uses its tries, ranks every order that it tries, tries none twice, opens with slowest
   first and its reverse, and goes the same way on every run.
-- That a search gets near the best, for a small crew. With 20 or 60 painters it can fall well short,
-  as REVIEWS.md shows.
+- That a search gets near the best, for a small crew. A larger one can fall well short, as "Large
+  crews" shows.
 - That the time printed for an absence is the one that a separate run with `--lineup` prints, and
   which shorter lineup is recommended if several are quicker.
 - Working out the figures, charts and verdicts of the report, spelling lineups as names, and printing it.
