@@ -12,3 +12,7 @@ STET_CORES=1 "$PROGRAM" "$here/../yards/standard.txt" | diff "$here/standard.out
 "$PROGRAM" "$here/../yards/specialists.txt" > report
 grep -q '^Tried 120 lineups' report
 grep -q '^Recommended: Chandra,Bilal,Esha,Asha,Dawood, ' report
+
+# Beside one long stage, the others get a single column of the chart or none.
+sed 's/^stage coloring .*/stage coloring 2600/' "$here/../yards/standard.txt" > long
+"$PROGRAM" long --lineup Bilal,Dawood,Asha,Chandra --rows 3 | diff "$here/long_stage.out" -
