@@ -288,3 +288,37 @@ test "the report says that every workable order was tried exactly when it was" (
     expect lines[2] == if is_finished { "" } else { "A larger --tries may find a better one." }
   })
 }
+
+// Steps are from 1 to 625 units long, so that one stage can crowd out the others.
+data UnevenStage { steps: Int where 1 <= it <= 5, step_scale: Int where 0 <= it <= 4 }
+type UnevenStages = List<UnevenStage> where 1 <= it.size <= 8
+
+test "each stage is either in the chart or named after the key" (stages: UnevenStages)
+    with scenarios {
+  var text = "painter Asha 1", ends: List<Int> = [0]
+  for index, stage in stages {
+    step_units = Int(5).pow(stage.step_scale)
+    text.add("\nstage s{index} {stage.steps * step_units} in steps of {step_units}")
+    ends.push(ends[index] + stage.steps * step_units)
+  }
+
+  // A stage is drawn if the middle of one of the 60 columns is in it.
+  middles = List.filled_by(60, column => (2 * column + 1) * ends[stages.size])
+  var hidden = List<Text>()
+  for index, stage in stages {
+    if middles.any(middle => 120 * ends[index] <= middle < 120 * ends[index + 1]) { continue }
+    step_units = Int(5).pow(stage.step_scale)
+    hidden.push(if step_units == 1 { "s{index}" } else { "s{index} (in steps of {step_units})" })
+  }
+
+  with_tool(() => {
+    write_file("drawn", text)
+    lines = run_command("drawn --panels 1").stdout.lines()
+    heading = lines.first_where(line => line.trim().starts_with("|")) else panic("it has a chart")
+    expect heading.count("|") + hidden.size == stages.size
+
+    key_end = lines.find_where(line => line.contains("[==] is a step")) else panic("it has a key")
+    expect lines[key_end + 1]
+      == if hidden.is_empty() { "" } else { "Too short to show: {hidden.join(", ")}." }
+  })
+}
