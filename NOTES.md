@@ -73,6 +73,9 @@
 - "Hands over at" is for the second half of the order, and the other shares are for all of it.
 - A painter's "waiting" includes the time between their last panel and the end of the order.
 - A chart is 60 columns wide, so on a longer line a very short stint may not show.
+- A column shows the step that's under its middle. A stage that gets no column is named after the key,
+  with the size of its steps as the yard gives it, if that's more than one unit. A stage that gets
+  even one column isn't named there, though the chart may have no room for its name.
 - A band starts with its painter's initial, or with `|` if that isn't a letter or a digit, or is too
   wide for the band. There are four shades, so in a larger crew they repeat.
 - Every bar of the output chart covers the same number of panels, so the last may overlap the one

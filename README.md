@@ -35,6 +35,9 @@ interrupted:
       199  B░░░░░░░░░D▒▒▒▒▒▒▒▒▒▒A▓▓▓▓▓▓▓▓▓▓▓▓▓▓▓C██████████████████████   14m 52s
       200  B░░░░░░░░D▒▒▒▒▒▒▒▒▒▒▒A▓▓▓▓▓▓▓▓▓▓▓▓▓▓▓C██████████████████████   14m 52s
 
+If a stage is too short to get one of the chart's 60 columns, a line after the key says so, as in
+`Too short to show: priming (in steps of 4), outlining.`
+
 ## Describing a yard
     stage priming 8 in steps of 4   # 8 units of work, in two steps that can't be interrupted
     stage coloring 26               # can change hands after any unit

@@ -12,11 +12,25 @@ const width = 60
 const shades = ["░", "▒", "▓", "█"]
 const levels = ["▁", "▂", "▃", "▄", "▅", "▆", "▇", "█"]
 
-pub const key = """
-  Each row is a panel, and each band on it is one painter's work, marked with
-  their initial. [==] is a step that can't be interrupted.
+// Says how to read the charts of this yard, and which of its stages they leave out.
+pub fn key(yard: Yard) -> Text {
+  var text: Text = """
+    Each row is a panel, and each band on it is one painter's work, marked with
+    their initial. [==] is a step that can't be interrupted.
 
-  """
+    """
+
+  columns = columns_of(yard)
+  var hidden = List<Text>()
+  for index, stage in yard.stages {
+    if columns.any(column => column.stage == index) { continue }
+    steps: Text = if stage.step_units > 1 { " (in steps of {stage.step_units})" } else { "" }
+    hidden.push(stage.name + steps)
+  }
+
+  if not hidden.is_empty() { text.add("Too short to show: {hidden.join(", ")}.\n") }
+  text
+}
 
 pub fn shade(place: Int) -> Str { shades[place % shades.size] }
 
@@ -25,7 +39,7 @@ data Column { stage: Int, step: Int }
 
 // Charts `rows` panels: two thirds from the start of the order, and the rest from its end.
 pub fn handovers(yard: Yard, lineup: Lineup, stints: [List<Stint>], rows: Positive) -> Text {
-  columns = List.filled_by(width, index => column_at(yard, index))
+  columns = columns_of(yard)
   deliveries = stints[stints.size - 1].map(stint => stint.gave_at)
   var table: List<List<Text>> = [
     ["", stage_names(yard, columns)],
@@ -44,6 +58,8 @@ pub fn handovers(yard: Yard, lineup: Lineup, stints: [List<Stint>], rows: Positi
 
   unicode.format_table(table, [:right, :left, :right]) + output_line(deliveries)
 }
+
+fn columns_of(yard: Yard) -> List<Column> { List.filled_by(width, index => column_at(yard, index)) }
 
 fn column_at(yard: Yard, index: Int) -> Column {
   var unit = format.scale(2 * index + 1, 2 * width, yard.units()), steps_before = 0

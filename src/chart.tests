@@ -33,7 +33,7 @@ test "shows the first and last panels, with a band for each painter who worked o
 expect not handovers(shop, [1, 0], handed_over_at([0, 1, 2]), 3).contains("…")
 
 test "a wide initial takes two of its band's columns" {
-  columns = List.filled_by(width, index => column_at(shop, index))
+  columns = columns_of(shop)
   expect bands(shop, [2, 0], handed_over_at([1]), 0, columns)
     == "李" + "░".repeat(18) + "A" + "▒".repeat(39)
 }
@@ -80,7 +80,7 @@ test "every band starts with a mark, and the rest of it is the painter's shade" 
     walk: 0,
   }
 
-  columns = List.filled_by(width, index => column_at(crew, index))
+  columns = columns_of(crew)
   row = bands(crew, List.filled_by(hands.size, place => place), stints, 0, columns)
   var marks = List<Int>(), column = 0
   for c in row.chars {
@@ -105,14 +105,21 @@ test "on a long line, a column shows the step that's under its middle" {
 
 test "narrow stages and steps keep to their columns" {
   long = Yard.parse("stage priming 40 in steps of 10\nstage 塗装 40\nstage c 520\npainter a 1")
-  columns = List.filled_by(width, index => column_at(long, index))
+  columns = columns_of(long)
   expect stage_names(long, columns) == "|pri|塗 |c"
   expect step_marks(long, columns) == "====" + "·".repeat(56)
 }
 
+test "a stage that's left out is named, even if one of the same name is drawn" {
+  long = Yard.parse(
+    "stage a 1 in steps of 1\nstage a 900000\nstage b 2000 in steps of 1000\npainter a 1"
+  )
+  expect key(long).ends_with("interrupted.\nToo short to show: a, b (in steps of 1000).\n")
+}
+
 test "a stage's name is only cut between the characters that a reader sees" {
   narrow = Yard.parse("stage 🇵🇰🇵🇰 2\nstage किताब 2\nstage c 56\npainter a 1")
-  expect stage_names(narrow, List.filled_by(width, index => column_at(narrow, index))) == "| | |c"
+  expect stage_names(narrow, columns_of(narrow)) == "| | |c"
 }
 
 expect output_line([80, 100, 110]).ends_with("(█ is 360.000 an hour):\n▁▄█\n")

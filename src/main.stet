@@ -193,7 +193,7 @@ fn compare(yard: Yard, options: Options) -> u8 {
     sections.push(comparison.absence_table(yard, ranked, rows, options.panels))
   }
 
-  sections.push(chart.key)
+  sections.push(chart.key(yard))
   sections.push(close_up("RECOMMENDED", yard, ranked.recommended(), options))
   if ranked.scores.size > 1 {
     sections.push(close_up("RANKED LAST", yard, ranked.worst(), options))
