@@ -166,6 +166,30 @@ test "if no order of the whole crew is workable, someone can be left out" with s
   })
 }
 
+fn standard_yard_with(coloring: Int) -> Text {
+  standard_yard.replace("coloring   26", "coloring {coloring}")
+}
+
+test "a line that's too long for the yard's crew is refused, whoever is in the lineup"
+    with scenarios {
+  (coloring, steps) = each((26_000_000, "26,000,019"), (2_499_982, "2,500,001"))
+  with_tool(() => {
+    write_file("yard", standard_yard_with(coloring))
+    expect run_command("yard --panels 5 {each("", "--lineup Chandra")}")
+      == refused(1, "the line has {steps} steps, and a crew of 4 may have at most 2,500,000")
+  })
+}
+
+test "an order that's too large for the yard's crew is refused, whoever is in the lineup"
+    with scenarios {
+  with_tool(() => {
+    expect run_command("--panels 2500001 {each("--lineup Asha", "")}") == refused(
+      1,
+      "--panels: the order has 2,500,001 panels, and a crew of 4 may have at most 2,500,000",
+    )
+  })
+}
+
 test "--help lists --absences" with scenarios {
   with_tool(() => {
     expect run_command("--help").stdout.contains("\n  --absences  ")
