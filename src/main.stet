@@ -8,11 +8,19 @@ import ./chart
 import ./comparison
 import ./lineups { BadLineup }
 import ./ranking { Ranking, Score }
+import ./route { steps_in }
 import ./search
 import ./workable { is_workable }
 import ./yard { Invalid, NobodyTrained, Positive, Yard }
 
 const standard_yard: Str = embed "../yards/standard.txt"
+
+// Memory goes by painters times steps and painters times panels. No thread is ever started for a
+// run in which either is too large.
+claim before brigade.run_together(yard, _, panels, _) {
+  yard.painters.size * steps_in(yard.stages) <= 10_000_000
+    and yard.painters.size * panels <= 10_000_000
+}
 
 // Compares lineups of truck painters who work as a bucket brigade.
 data Options {
