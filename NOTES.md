@@ -22,6 +22,8 @@
 9. Each time in the table of absences is just what `--lineup` gives for that shorter lineup, with the
    same yard and `--panels`.
 10. Without `--lineup`, the report says that every workable order was tried exactly when it was.
+11. A run is refused with exit code 1, before anything is measured, if the yard's painters times its
+    steps, or times `--panels`, is above 10,000,000. All its painters count, whatever `--lineup` says.
 
 ## Other rules that a user would notice
 - Time is in whole seconds. A single unit of work is never split, so a takeover waits for its end.
@@ -84,5 +86,7 @@
   byte for byte, so the two ways to encode José are two painters.
 - There can be at most 256 painters, which is the most threads that the runtime starts.
 - An order is refused if, at the slowest paces, it could take 2^63 seconds.
-- There's no limit on the size of a yard or an order. If the system refuses memory, the run ends with
-  exit code 102. A system that grants more than it has, as Linux does, may kill the run instead.
+- The limits on size are checked straight after the clock, steps and then panels. So they come before
+  any fault in `--lineup`, and before finding that no order is workable.
+- If the system refuses memory to a run that's within the limits, it ends with exit code 102. A system
+  that grants more than it has, as Linux does, may kill the run instead.

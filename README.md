@@ -46,8 +46,8 @@ If a stage is too short to get one of the chart's 60 columns, a line after the k
     painter Imran 60 -              # with - for a stage that they aren't trained for
     walk 1                          # seconds to walk back past a unit (0 if it's left out)
 
-The exit code is 1 for a mistake in the yard or a crew with no workable order, and 2 for a wrong
-option, an unworkable `--lineup` or a file that can't be read.
+The exit code is 1 for a mistake in the yard, a run that's too large or a crew with no workable
+order, and 2 for a wrong option, an unworkable `--lineup` or a file that can't be read.
 
 ## Apprentices
 A painter's stages have to follow one another. They hold a panel at the end of their last stage until
@@ -158,10 +158,17 @@ which is the most that it can, and took 2 minutes.
 A virtual machine's host matters too. Runs were up to eight times slower while it took the cores
 away, which `top` shows as steal. None of this changes the report.
 
-## How much memory it takes
+## How large a run can be
+There are two limits, and both count all the yard's painters, whatever `--lineup` says:
+- Painters times steps may be at most 10,000,000. A stage without `in steps of` has a step for each unit.
+- Painters times `--panels` may be at most 10,000,000.
+
+So a crew of four may have 2,500,000 of each, and a crew of 256 may have 39,062. A larger run is
+refused at once.
+
 Each painter who's in a lineup needs about 16 bytes for each step of the line, and in a charted
-lineup, about 64 for each panel. So 256 painters on a million steps take 4.3 GB, and 64 painters with
-`--panels 100000` take 420 MB. Nothing checks beforehand that a run will fit.
+lineup, about 64 for each panel. Runs at the limit on steps took about 240 MB, and at the limit on
+panels about 640 MB. `--rows` has no limit, and a million rows that are printed take about 500 MB more.
 
 ## What's proved
 The proofs don't rule out a panic or running out of memory. They start from the yard as it was read,
@@ -195,6 +202,9 @@ timesheet and the means to wake a thread.
 - No lineup that was measured, in a search or for an absence, has a higher output than the recommended
   one. An order that wasn't tried may be better.
 
+**Size.** No thread is started for a run that's over either limit. A run that's within both, and fits
+on the clock, is never refused for its size.
+
 **Absences**
 - They're only tried with `--absences`.
 - There's one for each painter of the lineup that's recommended in the end, from first to last.
@@ -214,6 +224,7 @@ timesheet and the means to wake a thread.
   are compared with the rehearsal and with a plain model that has one clock, on small generated
   yards and under simulated schedules. Scripts run 256 painters and a line of 5 million steps.
 - That an order which is accepted never overflows the clock.
+- The message and exit code for a run that's too large, and which limit is checked first.
 - Reading a yard and the names in `--lineup`, that a workable lineup is accepted, and the reason that's
   given for an unworkable one.
 - That a workable order is found if there is one, that none is missed when all are to be tried, and

@@ -1,5 +1,5 @@
 // Finds what it costs a lineup when one of its painters is off.
-import ./brigade { Lineup, is_staffed }
+import ./brigade { Lineup, is_staffed, is_within_limits }
 import ./ranking { Ranking, Score }
 import ./search { was_measured }
 import ./workable { is_workable }
@@ -38,6 +38,7 @@ fn without(yard: Yard, lineup: Lineup, place: Int) -> Lineup? {
 // Returns an absence for each painter, from first to last. The shorter lineups are run together,
 // so that the threads seldom sleep.
 fn measure(yard: Yard, lineup: Lineup, panels: Positive) -> List<Absence> {
+  proved require is_within_limits(yard, panels)
   proved require is_staffed(lineup, yard.painters.size)
 
   claim are_absences_of(result, lineup, yard)
@@ -80,6 +81,7 @@ fn measure(yard: Yard, lineup: Lineup, panels: Positive) -> List<Absence> {
 // others up, and the recommendation has to be the best that was tried. So if a shorter lineup is
 // quicker, it goes to the top of the ranking, and its own absences are tried in turn.
 pub fn run(yard: Yard, edit ranked: Ranking, panels: Positive) -> List<Absence> {
+  proved require is_within_limits(yard, panels)
   proved require every score in ranked.scores { is_workable(score.lineup, yard) }
 
   claim are_absences_of(result, ranked.recommended().lineup, yard)

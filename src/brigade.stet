@@ -62,6 +62,16 @@ fn longest_order(yard: Yard, panels: Positive) -> Int? {
   panel_time.checked_mul(panels)
 }
 
+// No thread is started for a run that's larger than this.
+pub spec fn is_within_limits(yard: Yard, panels: Int) -> Bool {
+  yard.painters.size * steps_in(yard.stages) <= 10_000_000
+    and yard.painters.size * panels <= 10_000_000
+}
+
+// Returns the most steps that a line may have with this yard's crew, and the most panels that an
+// order may. A painter needs memory for each of them.
+pub fn size_limit(yard: Yard) -> Int { 10_000_000 / yard.painters.size }
+
 // Returns how many lineups to run together.
 fn batch_size(step_count: Positive) -> Int {
   // However long the line is, a lineup gets run. Several only run together if their trails fit.
@@ -86,6 +96,7 @@ spec fn was_timed(yard: Yard, lineup: Lineup, panels: Int, seconds: Int) -> Bool
 // Returns how long each lineup takes to deliver the order.
 pub fn measure(yard: Yard, lineups: [Lineup], panels: Positive) -> List<Int> {
   require fits_on_clock(yard, panels)
+  proved require is_within_limits(yard, panels)
   proved require every lineup in lineups { is_workable(lineup, yard) }
 
   // Every lineup is run, and gets its own time.
@@ -106,6 +117,7 @@ pub fn measure(yard: Yard, lineups: [Lineup], panels: Positive) -> List<Int> {
 // Returns every stint of a lineup, by place and then by panel.
 pub fn trace(yard: Yard, lineup: Lineup, panels: Positive) -> List<List<Stint>> {
   require fits_on_clock(yard, panels)
+  proved require is_within_limits(yard, panels)
   proved require is_workable(lineup, yard)
 
   run_together(yard, [lineup], panels, keeps_stints: true)[0].map(timesheet => timesheet.stints)
@@ -119,6 +131,7 @@ fn run_together(
   panels: Positive,
   keeps_stints: Bool,
 ) -> List<List<Timesheet>> {
+  proved require is_within_limits(yard, panels)
   proved require every lineup in lineups { is_workable(lineup, yard) }
 
   // Each lineup gets the timesheets from its own seats, just as they were collected.
@@ -208,7 +221,6 @@ fn run_painter(yard: Yard, painter: Int, lineups: [Lineup], panels: Positive, ke
       and timesheet == signed
   }
 
-  // The route comes first, since that's what finds out if the line is too long for memory.
   if not lineups.any(lineup => lineup.has(painter)) { return }
   route = Route.new(yard, yard.painters[painter])
   crew_size = yard.painters.size

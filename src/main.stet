@@ -3,24 +3,16 @@ import io
 import system
 import ./absences
 import ./balance
-import ./brigade { Lineup }
+import ./brigade { Lineup, is_within_limits }
 import ./chart
 import ./comparison
 import ./lineups { BadLineup }
 import ./ranking { Ranking, Score }
-import ./route { steps_in }
 import ./search
 import ./workable { is_workable }
 import ./yard { Invalid, NobodyTrained, Positive, Yard }
 
 const standard_yard: Str = embed "../yards/standard.txt"
-
-// Memory goes by painters times steps and painters times panels. No thread is ever started for a
-// run in which either is too large.
-claim before brigade.run_together(yard, _, panels, _) {
-  yard.painters.size * steps_in(yard.stages) <= 10_000_000
-    and yard.painters.size * panels <= 10_000_000
-}
 
 // Compares lineups of truck painters who work as a bucket brigade.
 data Options {
@@ -57,6 +49,12 @@ fn report_bad_lineup(yard: Yard, bad: BadLineup) -> u8 {
       io.report(2, "paintline: --lineup: {system.unquoted_line(message)}")
     }
   }
+}
+
+fn report_too_large(yard: Yard, size: Str) -> u8 {
+  most = brigade.size_limit(yard).with_commas()
+  message = "{size}, and a crew of {yard.painters.size} may have at most {most}"
+  io.report(1, "paintline: {system.unquoted_line(message)}")
 }
 
 type Plan = as_given | every_order | search
@@ -103,7 +101,7 @@ fn choose_lineups(yard: Yard, options: Options) -> List<Lineup> {
 
 // Keeping every lineup's stints would take a lot of memory, so one that's charted is run again.
 fn close_up(title: Str, yard: Yard, score: Score, options: Options) -> Text {
-  proved require is_workable(score.lineup, yard)
+  proved require is_workable(score.lineup, yard), is_within_limits(yard, options.panels)
 
   stints = brigade.trace(yard, score.lineup, options.panels)
   if stints[stints.size - 1][options.panels - 1].gave_at != score.seconds {
@@ -129,6 +127,10 @@ spec fn is_final(shown: Ranking, options: Options) -> Bool {
 }
 
 fn compare(yard: Yard, options: Options) -> u8 {
+  // A run gets as far as choosing lineups just if it fits on the clock and isn't too large.
+  claim (choose_lineups called)
+    == (brigade.fits_on_clock(yard, options.panels) and is_within_limits(yard, options.panels))
+
   // Every lineup that was chosen is measured on the whole order, and only a search adds others.
   claim before search.run(in_yard, first, tries, panels) {
     in_yard == yard
@@ -177,6 +179,14 @@ fn compare(yard: Yard, options: Options) -> u8 {
 
   if not brigade.fits_on_clock(yard, options.panels) {
     return io.report(1, "paintline: the order could take more seconds than the clock can count")
+  }
+
+  if yard.step_count() > brigade.size_limit(yard) {
+    return report_too_large(yard, "the line has {yard.step_count().with_commas()} steps")
+  }
+
+  if options.panels > brigade.size_limit(yard) {
+    return report_too_large(yard, "--panels: the order has {options.panels.with_commas()} panels")
   }
 
   first = choose_lineups(yard, options) catch bad { return report_bad_lineup(yard, bad) }

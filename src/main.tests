@@ -190,6 +190,23 @@ test "an order that's too large for the yard's crew is refused, whoever is in th
   })
 }
 
+test "the clock is checked first, then steps, then panels, and then the lineup" with scenarios {
+  with_tool(() => {
+    write_file("yard", standard_yard_with(26_000_000))
+    expect run_command("yard --panels 1000000000000 -l Zed").stderr.contains("clock")
+    expect run_command("yard --panels 2500001 -l Zed").stderr.contains("steps")
+    expect run_command("--panels 2500001 -l Zed").stderr.contains("--panels")
+    expect run_command("--panels 2500000 -l Zed").stderr.contains("Zed")
+  })
+}
+
+test "it's steps that are limited, and not units" with scenarios {
+  with_tool(() => {
+    write_file("yard", "stage lacquering 90000000 in steps of 30000000\npainter Asha 1")
+    expect run_command("yard --panels 1").exit_code == 0
+  })
+}
+
 test "--help lists --absences" with scenarios {
   with_tool(() => {
     expect run_command("--help").stdout.contains("\n  --absences  ")

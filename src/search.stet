@@ -1,6 +1,6 @@
 // Measures lineups, and looks for better ones when there are too many orders to try them all.
 import random
-import ./brigade { Lineup }
+import ./brigade { Lineup, is_within_limits }
 import ./lineups { is_whole_crew, is_workable_order }
 import ./ranking { Ranking }
 import ./workable { is_workable }
@@ -38,6 +38,7 @@ pub spec fn was_measured(lineup: Lineup, seconds: Int) -> Bool {
 // Measures the `first` lineups, and then rounds of others until it has made `tries` in all.
 pub fn run(yard: Yard, first: [Lineup], tries: Int, panels: Positive) -> Ranking {
   require first.size >= 1
+  proved require is_within_limits(yard, panels)
   proved require every lineup in first {
     is_workable(lineup, yard) and (first.size >= tries or is_whole_crew(lineup, yard))
   }

@@ -1,6 +1,7 @@
 #!/bin/sh
 # Runs the built program, $PROGRAM, on the largest crew, a long line, a long order and a long name.
 set -e
+here=$(dirname "$0")
 
 {
   echo "stage priming 200 in steps of 4"
@@ -62,8 +63,16 @@ printf 'stage %s 5\npainter a 1\n' "$(head -c 1000000 /dev/zero | tr '\0' x)" > 
 timeout 20 "$PROGRAM" name > report
 grep -Eq '^ +\|x{59}$' report
 
-# A line that's too long for memory ends with exit code 102.
-printf 'stage coloring 9000000000000000000\npainter a 1\n' > line
+# The longest line and the largest order that a crew of four may have.
+sed 's/^stage coloring .*/stage coloring 2499981/' "$here/../yards/standard.txt" > line
+"$PROGRAM" line --lineup Chandra --panels 1 | diff "$here/longest_line.out" -
+"$PROGRAM" --lineup Asha --panels 2500000 > report
+grep -q '^An order of 2,500,000 panels' report
+
+# A line is refused even if its steps times its painters is more than an Int holds.
+printf 'stage coloring 9000000000000000000\npainter a 1\npainter b 1\n' > line
 status=0
 "$PROGRAM" line --panels 1 > report 2> errors || status=$?
-test $status = 102
+test $status = 1
+test ! -s report
+grep -q 'has 9,000,000,000,000,000,000 steps, and a crew of 2 may have at most 5,000,000$' errors

@@ -10,7 +10,7 @@ fi
   echo "stage coloring 1000"
   for number in $(seq 40); do echo "painter p$number $number"; done
 } > crew
-STET_CORES=1 "$PROGRAM" crew --tries 1 --panels 1000000 > report &
+STET_CORES=1 "$PROGRAM" crew --tries 1 --panels 250000 > report &
 program=$!
 trap 'kill $program' EXIT
 
