@@ -31,3 +31,16 @@ END
 
 printf 'stage coloring 6\npainter Asha 10\nwalk 1\n' > alone
 "$PROGRAM" alone --absences --panels 2 | diff "$here/absences/alone.out" -
+
+# In these two, a shorter lineup is quicker.
+"$PROGRAM" --lineup Dawood,Chandra,Asha,Bilal --absences --rows 3 |
+  diff "$here/absences/one_left_out.out" -
+
+grep -E '^(stage|walk)' "$yards/standard.txt" > slow
+cat >> slow <<END
+painter Asha 54
+painter Chandra 36
+painter Omar - - - 300
+painter Imran 600 - - -
+END
+"$PROGRAM" slow --absences --panels 20 --top 3 --rows 3 | diff "$here/absences/two_left_out.out" -
