@@ -153,6 +153,11 @@ fn compare(yard: Yard, options: Options) -> u8 {
 
   claim absences.run.calls.size <= 1
 
+  // What the report says was tried is just what it would be without --absences.
+  claim before comparison.introduction(in_yard, counted, _, _) {
+    in_yard == yard and last search.run returned found and counted == found
+  }
+
   // The recommendation is made from the final ranking, and so are the table of absences and the
   // close-up under that title.
   claim before comparison.recommendation(in_yard, shown, panels) {

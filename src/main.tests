@@ -237,24 +237,64 @@ fn yard_text(shop: Yard) -> Text {
   text
 }
 
-test "each absence has the time and output that --lineup gives" (sketch: model.Sketch)
-    with scenarios {
+fn recommended_in(report: Str) -> List<Str> {
+  rows_under(report, "lineup, first to last")[0][1].split(',').list()
+}
+
+// Checks a table of absences against a separate run of its lineup, and one for each row.
+fn check_absences(table: Str, lineup: [Str], command: Str) {
+  whole = run_command("{command} --lineup={lineup.join(",")}").stdout
+  seconds = seconds_in(rows_under(whole, "lineup, first to last")[0].join(" "))
+  rows = rows_under("{table}\n\n", "without")
+  expect rows.map(row => row[0]) == lineup
+  for row in rows {
+    alone = run_command("{command} --lineup={lineup.filter(name => name != row[0]).join(",")}")
+    if alone.exit_code == 0 {
+      ranked = rows_under(alone.stdout, "lineup, first to last")[0]
+      expect row[1..row.size - 1] == ranked[2..ranked.size - 1]
+      expect row.last() == format.percent(seconds, seconds_in(ranked.join(" ")))
+    } else {
+      expect alone.exit_code == 2 and row[1..] == ["not", "workable"]
+    }
+  }
+}
+
+test "--absences answers for the lineup that was asked about, and says all that it changes" (
+  sketch: model.Sketch,
+) with scenarios {
+  shop = sketch.yard()
+  as_listed = shop.painters.map(painter => painter.name).join(",")
   with_tool(() => {
-    write_file("drawn", yard_text(sketch.yard()))
-    command = "drawn --panels {sketch.panels}"
-    report = run_command("{command} --absences --tries 6 --top 1").stdout
-    recommended = rows_under(report, "lineup, first to last")[0][1].split(',').list()
-    rows = rows_under(report, "without")
-    expect rows.map(row => row[0]) == recommended
-    for row in rows {
-      others = recommended.filter(name => name != row[0]).join(",")
-      alone = run_command("{command} --lineup={others}")
-      if alone.exit_code == 0 {
-        ranked = rows_under(alone.stdout, "lineup, first to last")[0]
-        expect row[1..row.size - 1] == ranked[2..ranked.size - 1]
-      } else {
-        expect alone.exit_code == 2 and row[1..] == ["not", "workable"]
-      }
+    write_file("drawn", yard_text(shop))
+    command = "drawn --panels {sketch.panels} --tries 6 --top 20"
+    choice = each("", "--lineup {as_listed}")
+    plain = run_command("{command} {choice}").stdout
+    report = run_command("{command} {choice} --absences").stdout
+    (asked, recommended) = (recommended_in(plain), recommended_in(report))
+    (before, after) = (plain.split_text("\n\n").list(), report.split_text("\n\n").list())
+    tables = after.filter(paragraph => paragraph.starts_with("If one painter is off"))
+    check_absences(tables[0], asked, command)
+    if recommended == asked {
+      expect tables.size == 1
+      expect tables[0].starts_with("If one painter is off, and the others keep their order:\n")
+      expect after.filter(paragraph => paragraph != tables[0]) == before
+      return
+    }
+
+    added = (after[1].lines().size - before[1].lines().size).with_noun(
+      "shorter lineup",
+      "shorter lineups",
+    )
+    expect after[0] == "{before[0]}\nThe ranking also has {added}."
+
+    left_out = asked.filter(name => not recommended.has(name))
+    expect after[2].lines()[1] == "It leaves out {left_out.join(", ")}."
+
+    expect tables.size == 2 and after[3..5] == tables
+    check_absences(tables[1], recommended, command)
+    for index, lineup in [asked, recommended] {
+      expect tables[index].lines()[0]
+        == "If one painter is off from {lineup.join(",")}, and the others keep their order:"
     }
   })
 }
