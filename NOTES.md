@@ -1,10 +1,7 @@
 # Notes
 
 ## Open questions about the spec
-- **What if the line is quicker with a painter off?** The spec says that the recommended lineup has the
-  highest output of those tried, and `--absences` tries more. So a shorter lineup that's quicker is
-  recommended instead, even with `--lineup`, and "output kept" is never above 100%. If the owner would
-  rather keep the longer lineup and see a share above 100%, the spec and rule 4 have to change.
+None.
 
 ## Rules that must always hold
 1. Every panel gets each unit of work exactly once, and in order.
@@ -19,8 +16,8 @@
 8. Every lineup that's tried is workable. That means that its first painter is trained for the first
    stage and its last for the last, no stage lies after a painter's last stage and before the next
    painter's first, and nobody's stages all come before those of anyone behind them.
-9. Each time in the table of absences is just what `--lineup` gives for that shorter lineup, with the
-   same yard and `--panels`.
+9. Each row in a table of absences is just what `--lineup` gives for that table's lineup without that
+   one painter, with the same yard and `--panels`.
 10. Without `--lineup`, the report says that every workable order was tried exactly when it was.
 11. A run is refused with exit code 1, before anything is measured, if the yard's painters times its
     steps, or times `--panels`, is above 10,000,000. All its painters count, whatever `--lineup` says.
@@ -57,13 +54,13 @@
 - `--lineup` may leave painters out. A lineup that's given twice is tried once. The report never says
   "that's workable" of a run with `--lineup`, even if that lists every workable order.
 - `--absences` tries the recommended lineup without each of its painters, and uses up no `--tries`.
-  The table has a row for each, from first to last, whatever `--top` is. A row says `not workable` if
+  A table has a row for each, from first to last, whatever `--top` is. A row says `not workable` if
   the others aren't a workable lineup, or nobody is left.
   - If any of those lineups is quicker than the recommended one, the quickest (the first in the table,
-    if they tie) joins the ranking and its count, and is recommended. Its own absences are then tried
-    in the same way, until none is quicker. The table is for the lineup that's recommended in the end.
-  - The other shorter lineups are left out of the ranking, its count, its ties and "the worst in the
-    ranking".
+    if they tie) joins the ranking, and is recommended. Its own absences are then tried in the same
+    way, until none is quicker. Those that join are counted in "The ranking also has", which comes
+    after any advice on `--tries`. Only the last of them gets a table.
+  - The other shorter lineups are left out of the ranking, its ties and "the worst in the ranking".
 - An unworkable `--lineup` exits with 2, and gives the lineup and one fault, though it may have more.
   Without `--lineup`, a crew that has no workable order exits with 1.
 - A painter needs at least one number, and no `-` between two numbers. A line with a `-` needs an

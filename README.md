@@ -83,9 +83,25 @@ doesn't use up `--tries`. `tmp/main yards/apprentices.txt --absences` adds this 
     Chandra   88h 48m 28s     2.252        58.9%
     Dawood   not workable
 
-"Output kept" is a share of the recommended lineup's output. A slow painter can hold the others up, so
-the line is sometimes quicker without them. Then that shorter lineup joins the ranking and is
-recommended, even with `--lineup`, and the table shows its absences instead.
+A slow painter can hold the others up, so the line is sometimes quicker without them. Then that shorter
+lineup joins the ranking and is recommended, even with `--lineup`. "Tried" doesn't count it. The report
+says who is left out, and has two tables: one for the lineup that would be recommended without
+`--absences`, and one for the shorter one. "Output kept" is a share of the output of the table's own
+lineup, so it can pass 100%. This is from `tmp/main --lineup Dawood,Chandra,Asha,Bilal --absences`:
+
+    Recommended: Dawood,Chandra,Asha, at 3.413 panels an hour.
+    It leaves out Bilal.
+    That's 23.6% more than the worst in the ranking.
+
+    If one painter is off from Dawood,Chandra,Asha,Bilal, and the others keep their order:
+    without         time  per hour  output kept
+    Dawood   87h 10m 52s     2.294        83.1%
+    Chandra  98h 59m 16s     2.020        73.1%
+    Asha     92h 41m 58s     2.158        78.1%
+    Bilal    58h 35m 41s     3.413       123.6%
+
+    If one painter is off from Dawood,Chandra,Asha, and the others keep their order:
+    …
 
 ## Large crews
 If the crew has more orders than `--tries`, paintline searches: it keeps varying the best lineups that
@@ -207,11 +223,12 @@ on the clock, is never refused for its size.
 
 **Absences**
 - They're only tried with `--absences`.
-- There's one for each painter of the lineup that's recommended in the end, from first to last.
-- It has a time if the others, in the same order, are workable, and otherwise it has none. The time is
+- There's a table for the lineup that would be recommended without them, and a second just if another
+  is recommended in the end, for that one. Each has a row for each of its painters, from first to last.
+- A row has a time if the others, in the same order, are workable, and otherwise it has none. The time is
   the one that was measured for them, on the same yard and number of panels.
 - The ranking loses nothing, and only gains lineups that were measured to be quicker than the one that
-  was first recommended.
+  was first recommended. "Tried" is worked out from the ranking as it was before.
 
 ## What's checked on every run
 - Every painter in a lineup hands in a timesheet, only after their last panel, and it isn't mixed up
@@ -229,10 +246,13 @@ on the clock, is never refused for its size.
   given for an unworkable one.
 - That a workable order is found if there is one, that none is missed when all are to be tried, and
   their sequence. These are compared with going through every order, for crews of up to six.
+- That the report says every workable order was tried exactly when it was. What's proved is that an
+  order which is found to be left over is workable, and isn't among those that it was compared with.
 - That a search uses its tries, ranks every order that it tries, tries none twice, opens with slowest
   first and its reverse, and goes the same way on every run.
 - That a search gets near the best, for a small crew. A larger one can fall well short, as "Large
   crews" shows.
 - That the time printed for an absence is the one that a separate run with `--lineup` prints, and
   which shorter lineup is recommended if several are quicker.
-- Working out the figures, charts and verdicts of the report, spelling lineups as names, and printing it.
+- Working out the figures, charts and verdicts of the report, who is left out and which stages are too
+  short to show, spelling lineups as names, and printing it.

@@ -8,6 +8,9 @@ import ./yard { Positive, Yard }
 // `others` is how the rest of the lineup did without the painter, or none if they can't work.
 pub data Absence { painter: Int, others: Score? }
 
+// The absences from one lineup. `whole` is how it did with nobody off.
+pub data Table { whole: Score, absences: List<Absence> }
+
 spec fn all_but(lineup: [Int], place: Int) -> [Int] {
   if 0 <= place < lineup.size { lineup[..place] + lineup[place + 1..] } else { lineup }
 }
@@ -77,14 +80,18 @@ fn measure(yard: Yard, lineup: Lineup, panels: Positive) -> List<Absence> {
   })
 }
 
-// Returns the absences of the lineup that's recommended once this is done. A painter can hold the
-// others up, and the recommendation has to be the best that was tried. So if a shorter lineup is
-// quicker, it goes to the top of the ranking, and its own absences are tried in turn.
-pub fn run(yard: Yard, edit ranked: Ranking, panels: Positive) -> List<Absence> {
+// Returns the recommended lineup's table. A painter can hold the others up, and the recommendation
+// has to be the best that was tried. So if a shorter lineup is quicker, it goes to the top of the
+// ranking, and its own absences are tried in turn. The one that ends up there gets a second table.
+pub fn run(yard: Yard, edit ranked: Ranking, panels: Positive) -> List<Table> {
   proved require is_within_limits(yard, panels)
   proved require every score in ranked.scores { is_workable(score.lineup, yard) }
 
-  claim are_absences_of(result, ranked.recommended().lineup, yard)
+  claim result.size == (if ranked == old ranked { 1 } else { 2 })
+    and result[0].whole == (old ranked).recommended()
+    and result[result.size - 1].whole == ranked.recommended()
+
+  claim every table in result { are_absences_of(table.absences, table.whole.lineup, yard) }
   claim before brigade.measure(in_yard, _, order_size) { in_yard == yard and order_size == panels }
 
   // Nothing that was measured, here or before, was quicker than the recommended lineup.
@@ -103,6 +110,7 @@ pub fn run(yard: Yard, edit ranked: Ranking, panels: Positive) -> List<Absence> 
           and was_measured(score.lineup, score.seconds))
   }
 
+  var tables = List<Table>()
   loop {
     invariant ranked == old ranked or ranked.scores[0].seconds < (old ranked).scores[0].seconds
     invariant every score in ranked.scores {
@@ -115,8 +123,10 @@ pub fn run(yard: Yard, edit ranked: Ranking, panels: Positive) -> List<Absence> 
     best = ranked.recommended()
     absences = measure(yard, best.lineup, panels)
     scores = absences.filter_map(absence => absence.others)
-    quickest = scores.min_by(score => score.seconds) else return absences
-    if quickest.seconds >= best.seconds { return absences }
+    tables.truncate(1)
+    tables.push(Table { whole: best, absences })
+    quickest = scores.min_by(score => score.seconds) else return tables
+    if quickest.seconds >= best.seconds { return tables }
     ranked.add_best(quickest)
   }
 }

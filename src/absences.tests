@@ -37,12 +37,20 @@ fn ranking_of(shop: Yard, lineup: Lineup, panels: Int) -> Ranking {
   Ranking.new([lineup], [model_score(shop, lineup, panels).seconds])
 }
 
-test "the absences are the recommended lineup's, and none of them is quicker" (sketch: Sketch) {
+test "the tables are for the first and last recommendations, and nothing is quicker" (
+  sketch: Sketch,
+) {
   shop = sketch.yard()
   var ranked = ranking_of(shop, as_listed(shop), sketch.panels)
-  absences = run(shop, edit ranked, sketch.panels)
+  tables = run(shop, edit ranked, sketch.panels)
   best = ranked.recommended()
-  expect absences == model_absences(shop, best.lineup, sketch.panels)
+  var wholes: List<Score> = [ranked.worst()]
+  wholes.push_unique(best)
+  expect tables == wholes.map(whole => Table {
+    whole,
+    absences: model_absences(shop, whole.lineup, sketch.panels),
+  })
+
   expect ranked.worst().lineup == as_listed(shop)
   for score in ranked.scores {
     expect score == model_score(shop, score.lineup, sketch.panels)
@@ -58,18 +66,19 @@ const one_step = "stage lacquering 1\npainter a 1\npainter b 2\npainter c 3"
 test "painters are left out for as long as that's quicker" {
   shop = Yard.parse(one_step)
   var ranked = ranking_of(shop, [0, 1, 2], 4)
-  absences = run(shop, edit ranked, 4)
+  tables = run(shop, edit ranked, 4)
   expect ranked.scores.map(score => (score.lineup, score.seconds))
     == [([0], 4), ([0, 1], 8), ([0, 1, 2], 12)]
-  expect absences == [Absence { painter: 0, others: none }]
+  expect tables.map(table => table.whole.lineup) == [[0, 1, 2], [0]]
+  expect tables[1].absences == [Absence { painter: 0, others: none }]
 }
 
 test "a shorter lineup that only ties stays out of the ranking" {
   shop = Yard.parse(one_step)
   var ranked = ranking_of(shop, [1, 0], 4)
-  absences = run(shop, edit ranked, 4)
+  tables = run(shop, edit ranked, 4)
   expect ranked.scores == [Score { lineup: [1, 0], seconds: 4 }]
-  expect absences[0].others == Score { lineup: [0], seconds: 4 }
+  expect tables.size == 1 and tables[0].absences[0].others == Score { lineup: [0], seconds: 4 }
 }
 
 test "of quicker lineups that tie, the first that was tried is recommended" {

@@ -1,6 +1,7 @@
 // The part of the report that compares lineups and recommends one.
 import unicode
-import ./absences { Absence }
+import ./absences { Table }
+import ./brigade { Lineup }
 import ./format
 import ./lineups
 import ./ranking { Ranking, Score }
@@ -26,6 +27,13 @@ pub fn introduction(yard: Yard, ranking: Ranking, panels: Positive, is_as_given:
     Tried {tried.size.with_noun("lineup", "lineups")}. {extent}
 
     """
+}
+
+// Ends the introduction, if absences added to the lineups that were `tried`.
+pub fn additions(tried: Ranking, ranking: Ranking) -> Text {
+  count = ranking.scores.size - tried.scores.size
+  if count == 0 { return "" }
+  "The ranking also has {count.with_noun("shorter lineup", "shorter lineups")}.\n"
 }
 
 // Charts the output of the `top` best lineups, the worst, and the one that goes slowest first.
@@ -55,13 +63,24 @@ pub fn output_chart(yard: Yard, ranking: Ranking, panels: Positive, top: Positiv
     + if has_star { "* slowest first\n" } else { "" }
 }
 
-pub fn recommendation(yard: Yard, ranking: Ranking, panels: Positive) -> Text {
+// `first_choice` is the lineup that would be recommended without --absences.
+pub fn recommendation(
+  yard: Yard,
+  ranking: Ranking,
+  first_choice: Lineup,
+  panels: Positive,
+) -> Text {
   claim result.starts_with("Recommended: {lineups.names(yard, ranking.recommended().lineup)}, at ")
 
   best = ranking.recommended()
   worst = ranking.worst()
   var text: Text = "Recommended: {lineups.names(yard, best.lineup)}, at "
   text.add("{format.output(panels, best.seconds)} panels an hour.\n")
+  left_out = first_choice.filter(painter => not best.lineup.has(painter))
+  if not left_out.is_empty() {
+    text.add("It leaves out {left_out.map(painter => yard.painters[painter].name).join(", ")}.\n")
+  }
+
   ties = ranking.scores.count(score => score.seconds == best.seconds) - 1
   if ties > 0 {
     text.add("It ties with {ties.with_noun("other lineup", "other lineups")}.\n")
@@ -75,10 +94,25 @@ pub fn recommendation(yard: Yard, ranking: Ranking, panels: Positive) -> Text {
   text
 }
 
-// `absences` are those of the recommended lineup.
-pub fn absence_table(yard: Yard, ranking: Ranking, absences: [Absence], panels: Positive) -> Text {
+// If there's more than one table, each names its lineup.
+pub fn absence_tables(yard: Yard, tables: [Table], panels: Positive) -> Text {
+  parts: List<Text> = tables.map(table => {
+    from: Text = if tables.size > 1 {
+      " from {lineups.names(yard, table.whole.lineup)}"
+    } else {
+      ""
+    }
+
+    "If one painter is off{from}, and the others keep their order:\n"
+      + absence_rows(yard, table, panels)
+  })
+
+  parts.join("\n")
+}
+
+fn absence_rows(yard: Yard, table: Table, panels: Positive) -> Text {
   var rows: List<List<Text>> = [["without", "time", "per hour", "output kept"]]
-  for absence in absences {
+  for absence in table.absences {
     name = yard.painters[absence.painter].name
     rows.push(match absence.others {
       none => [name, "not workable"]
@@ -86,11 +120,10 @@ pub fn absence_table(yard: Yard, ranking: Ranking, absences: [Absence], panels: 
         name,
         format.time(others.seconds),
         format.output(panels, others.seconds),
-        format.percent(ranking.recommended().seconds, others.seconds),
+        format.percent(table.whole.seconds, others.seconds),
       ]
     })
   }
 
-  "If one painter is off, and the others keep their order:\n"
-    + unicode.format_table(rows, [:left, :right, :right, :right])
+  unicode.format_table(rows, [:left, :right, :right, :right])
 }

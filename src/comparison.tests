@@ -1,3 +1,5 @@
+import ./absences { Absence }
+
 const shop = Yard.parse("stage coloring 6\npainter a 3\npainter b 2\npainter c 1")
 
 fn sample() -> Ranking {
@@ -46,24 +48,29 @@ test "the star is only explained if slowest first was tried" {
 }
 
 test "the recommendation mentions ties, and the gain over the worst" {
-  expect recommendation(shop, sample(), 10) == """
+  expect recommendation(shop, sample(), [1, 0, 2], 10) == """
     Recommended: b,a,c, at 10.000 panels an hour.
     It ties with 1 other lineup.
     That's 100.0% more than the worst in the ranking.
 
     """
-  expect recommendation(shop, Ranking.new([[2]], [60]), 1)
+  expect recommendation(shop, Ranking.new([[2]], [60]), [2], 1)
     == "Recommended: c, at 60.000 panels an hour.\n"
 }
 
-test "an absence shows the others' output as a share of the recommended lineup's" {
+test "those who are left out are named in the order of the lineup that they were in" {
+  expect recommendation(shop, Ranking.new([[1]], [60]), [2, 1, 0], 1)
+    == "Recommended: b, at 60.000 panels an hour.\nIt leaves out c, a.\n"
+}
+
+test "an absence shows the others' output as a share of the whole lineup's" {
   absences: List<Absence> = [
     Absence { painter: 1, others: Score { lineup: [0, 2], seconds: 5400 } },
     Absence { painter: 0, others: none },
     Absence { painter: 2, others: Score { lineup: [1, 0], seconds: 3600 } },
   ]
 
-  expect absence_table(shop, sample(), absences, 10) == """
+  expect absence_tables(shop, [Table { whole: sample().recommended(), absences }], 10) == """
     If one painter is off, and the others keep their order:
     without          time  per hour  output kept
     b          1h 30m 00s     6.667        66.7%

@@ -22,7 +22,9 @@ data Options {
   tries: Positive = 720,   // without --lineup, the most lineups to try
   top: Positive = 8,       // how many of the best lineups to list
   rows: Positive = 12,     // how many panels to show in each handover chart
-  absences: Bool,          // also try the recommended lineup without each of its painters
+  // also try the recommended lineup without each of its painters, and recommend a shorter lineup if
+  // it's quicker, even with --lineup
+  absences: Bool,
 }
 
 Options is cli.Cli { yard as "YARD", lineup as "-l --lineup NAME,..." }
@@ -158,29 +160,31 @@ fn compare(yard: Yard, options: Options) -> u8 {
     in_yard == yard and last search.run returned found and counted == found
   }
 
-  // The recommendation is made from the final ranking, and so are the table of absences and the
-  // close-up under that title.
-  claim before comparison.recommendation(in_yard, shown, panels) {
-    in_yard == yard and panels == options.panels and is_final(shown, options)
-  }
-
-  claim before comparison.absence_table(in_yard, shown, rows, panels) {
+  // The recommendation is made from the final ranking, and so is the close-up under that title.
+  claim before comparison.recommendation(in_yard, shown, first_choice, panels) {
     in_yard == yard
       and panels == options.panels
       and is_final(shown, options)
+      and last search.run returned found
+      and first_choice == found.recommended().lineup
+  }
+
+  claim before comparison.absence_tables(in_yard, shown, panels) {
+    in_yard == yard
+      and panels == options.panels
       and last absences.run returned found
-      and rows == found
+      and shown == found
   }
 
   claim before close_up(title, in_yard, score, _) {
     in_yard == yard
       and if title == "RECOMMENDED" {
-        last comparison.recommendation(_, shown, _) returned _ and score == shown.recommended()
+        last comparison.recommendation(_, shown, _, _) returned _ and score == shown.recommended()
       }
   }
 
   claim if result == 0 { comparison.recommendation called }
-  claim if result == 0 and options.absences { comparison.absence_table called }
+  claim if result == 0 and options.absences { comparison.absence_tables called }
 
   if not brigade.fits_on_clock(yard, options.panels) {
     return io.report(1, "paintline: the order could take more seconds than the clock can count")
@@ -204,16 +208,18 @@ fn compare(yard: Yard, options: Options) -> u8 {
 
   plan = plan_for(yard, options)
   tries = if plan is :search { options.tries } else { first.size }
-  var ranked = search.run(yard, first, tries, options.panels)
+  tried = search.run(yard, first, tries, options.panels)
+  var ranked = copy tried
   costs = if options.absences { absences.run(yard, edit ranked, options.panels) } else { none }
   var sections: List<Text> = [
-    comparison.introduction(yard, ranked, options.panels, is_as_given: plan is :as_given),
+    comparison.introduction(yard, tried, options.panels, is_as_given: plan is :as_given)
+      + comparison.additions(tried, ranked),
     comparison.output_chart(yard, ranked, options.panels, options.top),
-    comparison.recommendation(yard, ranked, options.panels),
+    comparison.recommendation(yard, ranked, tried.recommended().lineup, options.panels),
   ]
 
-  if costs is some(rows) {
-    sections.push(comparison.absence_table(yard, ranked, rows, options.panels))
+  if costs is some(tables) {
+    sections.push(comparison.absence_tables(yard, tables, options.panels))
   }
 
   sections.push(chart.key(yard))

@@ -207,9 +207,14 @@ test "it's steps that are limited, and not units" with scenarios {
   })
 }
 
-test "--help lists --absences" with scenarios {
+test "--help lists --absences, and says that it may recommend a shorter lineup" with scenarios {
   with_tool(() => {
-    expect run_command("--help").stdout.contains("\n  --absences  ")
+    help = run_command("--help").stdout
+    expect help.contains("\n  --absences  ")
+    expect help.words()
+      .list()
+      .join(" ")
+      .contains("shorter lineup if it's quicker, even with --lineup")
   })
 }
 
@@ -308,7 +313,9 @@ test "if the line is quicker with a painter off, that lineup is recommended" wit
     report = run_command("{command} --absences").stdout
     expect rows_under(report, "lineup, first to last")[0][..4] == ["1", "Asha", "13m", "20s"]
     expect report.contains("Recommended: Asha, at 45.000 panels an hour.\n")
-    expect rows_under(report, "without") == [["Asha", "not", "workable"]]
+    expect report.contains("hour.\nIt leaves out Bilal.\n")
+    expect rows_under(report, "If one painter is off from Asha,")[1..]
+      == [["Asha", "not", "workable"]]
     expect report.contains("RECOMMENDED: Asha\n")
   })
 }

@@ -23,7 +23,9 @@ test "$(grep -Ec '^p[0-9]+ .*%$' report)" = 256
   for number in $(seq 256); do echo "painter p$number $number"; done
 } > crew
 "$PROGRAM" crew --lineup "$(seq -s , -f p%g 256)" --panels 1 --absences > report
-grep -q '^Tried 256 lineups' report
+grep -q '^Tried 1 lineup\.' report
+grep -q '^The ranking also has 255 shorter lineups.$' report
+grep -qxF "It leaves out $(seq -s ', ' -f p%g 2 256)." report
 grep -q '^Recommended: p1, ' report
 
 # A search of the largest crew, in which neither slowest first nor its reverse is workable.
