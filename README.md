@@ -183,8 +183,8 @@ So a crew of four may have 2,500,000 of each, and a crew of 256 may have 39,062.
 refused at once.
 
 Each painter who's in a lineup needs about 16 bytes for each step of the line, and in a charted
-lineup, about 64 for each panel. Runs at the limit on steps took about 240 MB, and at the limit on
-panels about 640 MB. `--rows` has no limit, and a million rows that are printed take about 500 MB more.
+lineup, about 64 for each panel. Runs at the limit on steps took 220 to 490 MB, and at the limit on
+panels up to 640 MB. `--rows` has no limit, and a million rows that are printed take about 500 MB more.
 
 ## What's proved
 The proofs don't rule out a panic or running out of memory. They start from the yard as it was read,
@@ -219,7 +219,7 @@ timesheet and the means to wake a thread.
   one. An order that wasn't tried may be better.
 
 **Size.** No thread is started for a run that's over either limit. A run that's within both, and fits
-on the clock, is never refused for its size.
+on the clock, goes on to choose its lineups.
 
 **Absences**
 - They're only tried with `--absences`.
