@@ -17,8 +17,11 @@ None.
    stage and its last for the last, no stage lies after a painter's last stage and before the next
    painter's first, and nobody's stages all come before those of anyone behind them.
 9. Each row in a table of absences is just what `--lineup` gives for that table's lineup without that
-   one painter, with the same yard and `--panels`.
-10. Without `--lineup`, the report says that every workable order was tried exactly when it was.
+   one painter, with the same yard and `--panels`. It says `not workable` if the others aren't a
+   workable lineup, or nobody is left.
+10. Without `--lineup`, the report says that every workable order was tried exactly when it was, even
+    if that took a search's last try. It only adds "that's workable" if unworkable orders are left,
+    and never with `--lineup`.
 11. A run is refused with exit code 1, before anything is measured, if the yard's painters times its
     steps, or times `--panels`, is above 10,000,000. All its painters count, whatever `--lineup` says.
 
@@ -29,9 +32,6 @@ None.
 - The day starts with an empty line, and each painter at the start of their first stage, or beside the
   painter behind if that's further on. Getting there takes no time, and doesn't count as walking.
   Only the order's panels are started, and all of them are finished.
-- A painter who reaches the end of their last stage holds the panel there until the one ahead comes
-  for it. A painter walks back no further than the start of their first stage, and waits there for
-  the panel. Both count as waiting.
 - Nobody helps in or shares a step that's being painted, so whoever walks back to one waits at its
   end. Two who turn back together walk side by side.
 - A painter doesn't start a step once the one ahead has entered it on the way back. If both get to
@@ -48,42 +48,24 @@ None.
     are drawn from a fixed seed.
   - While the draws give orders that are unworkable or already tried, it draws on more than 16. If
     they still don't fill the round, other workable orders do.
-- Without `--lineup`, the report says "That's every order of the crew that's workable" if the only
-  orders left untried are unworkable, even if that took a search's last try.
 - Of lineups that tie, the first that was tried is recommended.
-- `--lineup` may leave painters out. A lineup that's given twice is tried once. The report never says
-  "that's workable" of a run with `--lineup`, even if that lists every workable order.
-- `--absences` tries the recommended lineup without each of its painters, and uses up no `--tries`.
-  A table has a row for each, from first to last, whatever `--top` is. A row says `not workable` if
-  the others aren't a workable lineup, or nobody is left.
-  - If any of those lineups is quicker than the recommended one, the quickest (the first in the table,
-    if they tie) joins the ranking, and is recommended. Its own absences are then tried in the same
-    way, until none is quicker. Those that join are counted in "The ranking also has", which comes
-    after any advice on `--tries`. Only the last of them gets a table.
-  - The other shorter lineups are left out of the ranking, its ties and "the worst in the ranking".
-- An unworkable `--lineup` exits with 2, and gives the lineup and one fault, though it may have more.
-  Without `--lineup`, a crew that has no workable order exits with 1.
-- A painter needs at least one number, and no `-` between two numbers. A line with a `-` needs an
-  entry for every stage. A yard is refused if nobody is trained for a stage, even with `--lineup`.
+- `--lineup` may leave painters out. A lineup that's given twice is tried once. The message for an
+  unworkable one gives the lineup and one fault, though it may have more.
+- A painter needs at least one number, and a line with a `-` needs an entry for every stage. A yard
+  is refused if nobody is trained for a stage, even with `--lineup`.
 - Besides the `--top` best, the ranking always shows the last lineup, and slowest first if it was tried.
 - Handovers "settle" if, in the second half of the order, none moves by more than a tenth of the
   line. A cycle of up to 12 panels is named, if it covers that half and is seen three times. An
   order of fewer than 6 panels isn't judged.
 - "Hands over at" is for the second half of the order, and the other shares are for all of it.
-- A painter's "waiting" includes the time between their last panel and the end of the order.
-- A chart is 60 columns wide, so on a longer line a very short stint may not show.
-- A column shows the step that's under its middle. A stage that gets no column is named after the key,
-  with the size of its steps as the yard gives it, if that's more than one unit. A stage that gets
-  even one column isn't named there, though the chart may have no room for its name.
+- A painter's "waiting" includes holding a panel at the end of their last stage, standing at the start
+  of their first, and the time between their last panel and the end of the order.
+- A chart's column shows the step that's under its middle, so on a long line a very short stint may
+  not show. "Too short to show" gives the size of a stage's steps if that's more than one unit. It
+  doesn't name a stage that gets even one column, though the chart may have no room for its name.
 - A band starts with its painter's initial, or with `|` if that isn't a letter or a digit, or is too
   wide for the band. There are four shades, so in a larger crew they repeat.
 - Every bar of the output chart covers the same number of panels, so the last may overlap the one
   before.
 - A name is one word, with no comma or control character. `#` starts a comment. Names are compared
   byte for byte, so the two ways to encode José are two painters.
-- There can be at most 256 painters, which is the most threads that the runtime starts.
-- An order is refused if, at the slowest paces, it could take 2^63 seconds.
-- The limits on size are checked straight after the clock, steps and then panels. So they come before
-  any fault in `--lineup`, and before finding that no order is workable.
-- If the system refuses memory to a run that's within the limits, it ends with exit code 102. A system
-  that grants more than it has, as Linux does, may kill the run instead.

@@ -83,11 +83,17 @@ doesn't use up `--tries`. `tmp/main yards/apprentices.txt --absences` adds this 
     Chandra   88h 48m 28s     2.252        58.9%
     Dawood   not workable
 
-A slow painter can hold the others up, so the line is sometimes quicker without them. Then that shorter
-lineup joins the ranking and is recommended, even with `--lineup`. "Tried" doesn't count it. The report
-says who is left out, and has two tables: one for the lineup that would be recommended without
-`--absences`, and one for the shorter one. "Output kept" is a share of the output of the table's own
-lineup, so it can pass 100%. This is from `tmp/main --lineup Dawood,Chandra,Asha,Bilal --absences`:
+A table has a row for each painter, from first to last, whatever `--top` is.
+
+A slow painter can hold the others up, so the line is sometimes quicker without them. Then the quickest
+shorter lineup joins the ranking and is recommended, even with `--lineup`. If several tie, it's the first
+in the table. Its own absences are tried in the same way, until none is quicker. "Tried" doesn't count
+those that join, and "The ranking also has" does, after any advice on `--tries`. The other shorter lineups
+are left out of the ranking, its ties and "the worst in the ranking".
+
+The report then says who is left out, and has two tables: one for the lineup that would be recommended
+without `--absences`, and one for the lineup that is. "Output kept" is a share of the output of the table's
+own lineup, so it can pass 100%. This is from `tmp/main --lineup Dawood,Chandra,Asha,Bilal --absences`:
 
     Recommended: Dawood,Chandra,Asha, at 3.413 panels an hour.
     It leaves out Bilal.
@@ -175,16 +181,21 @@ A virtual machine's host matters too. Runs were up to eight times slower while i
 away, which `top` shows as steal. None of this changes the report.
 
 ## How large a run can be
-There are two limits, and both count all the yard's painters, whatever `--lineup` says:
-- Painters times steps may be at most 10,000,000. A stage without `in steps of` has a step for each unit.
-- Painters times `--panels` may be at most 10,000,000.
+A yard may have at most 256 painters, which is the most threads that the runtime starts. A run is refused
+at once if it breaks any of these limits, which count all the yard's painters, whatever `--lineup` says:
+1. At the slowest paces, the order has to take less than 2^63 seconds.
+2. Painters times steps may be at most 10,000,000. A stage without `in steps of` has a step for each unit.
+3. Painters times `--panels` may be at most 10,000,000.
 
-So a crew of four may have 2,500,000 of each, and a crew of 256 may have 39,062. A larger run is
-refused at once.
+So a crew of four may have 2,500,000 steps and as many panels, and a crew of 256 may have 39,062. The
+limits are checked in that order, before any fault in `--lineup` and before finding that no order is
+workable.
 
 Each painter who's in a lineup needs about 16 bytes for each step of the line, and in a charted
 lineup, about 64 for each panel. Runs at the limit on steps took 220 to 490 MB, and at the limit on
 panels up to 640 MB. `--rows` has no limit, and a million rows that are printed take about 500 MB more.
+If the system refuses memory to a run that's within the limits, it ends with exit code 102. A system that
+grants more than it has, as Linux does, may kill the run instead.
 
 ## What's proved
 The proofs don't rule out a panic or running out of memory. They start from the yard as it was read,
@@ -218,8 +229,8 @@ timesheet and the means to wake a thread.
 - No lineup that was measured, in a search or for an absence, has a higher output than the recommended
   one. An order that wasn't tried may be better.
 
-**Size.** No thread is started for a run that's over either limit. A run that's within both, and fits
-on the clock, goes on to choose its lineups.
+**Size.** No thread is started for a run that's over the limit on steps or on panels. A run that's within
+both, and fits on the clock, goes on to choose its lineups.
 
 **Absences**
 - They're only tried with `--absences`.
