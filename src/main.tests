@@ -193,10 +193,13 @@ test "an order that's too large for the yard's crew is refused, whoever is in th
 test "the clock is checked first, then steps, then panels, and then the lineup" with scenarios {
   with_tool(() => {
     write_file("yard", standard_yard_with(26_000_000))
-    expect run_command("yard --panels 1000000000000 -l Zed").stderr.contains("clock")
-    expect run_command("yard --panels 2500001 -l Zed").stderr.contains("steps")
-    expect run_command("--panels 2500001 -l Zed").stderr.contains("--panels")
-    expect run_command("--panels 2500000 -l Zed").stderr.contains("Zed")
+    expect run_command("yard --panels 1000000000000 --lineup Zed")
+      == refused(1, "the order could take more seconds than the clock can count")
+    expect run_command("yard --panels 2500001 --lineup Zed")
+      == refused(1, "the line has 26,000,019 steps, and a crew of 4 may have at most 2,500,000")
+    expect run_command("--panels 2500001 --lineup Zed").stderr.contains("--panels")
+    expect run_command("--panels 2500000 --lineup {each("Zed", "Asha,Zed")}")
+      == refused(2, "--lineup: the yard has no painter named Zed")
   })
 }
 

@@ -32,7 +32,7 @@ END
 printf 'stage coloring 6\npainter Asha 10\nwalk 1\n' > alone
 "$PROGRAM" alone --absences --panels 2 | diff "$here/absences/alone.out" -
 
-# In these two, a shorter lineup is quicker.
+# In these three, a shorter lineup is quicker.
 "$PROGRAM" --lineup Dawood,Chandra,Asha,Bilal --absences --rows 3 |
   diff "$here/absences/one_left_out.out" -
 
@@ -44,3 +44,6 @@ painter Omar - - - 300
 painter Imran 600 - - -
 END
 "$PROGRAM" slow --absences --panels 20 --top 3 --rows 3 | diff "$here/absences/two_left_out.out" -
+
+printf 'stage priming 1\nstage coloring 1\npainter Asha 40\npainter Bilal 400\n' > pair
+"$PROGRAM" pair --tries 1 --panels 10 --rows 3 --absences | diff "$here/absences/short_search.out" -
