@@ -1,7 +1,6 @@
 // Finds what it costs a lineup when one of its painters is off.
-import ./brigade { Lineup, is_staffed, is_within_limits }
+import ./brigade { Lineup, is_staffed, is_within_limits, was_measured }
 import ./ranking { Ranking, Score }
-import ./search { was_measured }
 import ./workable { is_workable }
 import ./yard { Positive, Yard }
 

@@ -114,6 +114,13 @@ pub fn measure(yard: Yard, lineups: [Lineup], panels: Positive) -> List<Int> {
   times
 }
 
+// Some call of `measure` gave this lineup this time.
+pub spec fn was_measured(lineup: Lineup, seconds: Int) -> Bool {
+  any measure(_, batch, _) returned found {
+    any index in 0..batch.size { batch[index] == lineup and found.get(index) == seconds }
+  }
+}
+
 // Returns every stint of a lineup, by place and then by panel.
 pub fn trace(yard: Yard, lineup: Lineup, panels: Positive) -> List<List<Stint>> {
   require fits_on_clock(yard, panels)

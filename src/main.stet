@@ -3,12 +3,12 @@ import io
 import system
 import ./absences
 import ./balance
-import ./brigade { Lineup, is_within_limits }
+import ./brigade { is_within_limits }
 import ./chart
 import ./comparison
 import ./lineups { BadLineup }
+import ./plan { Plan }
 import ./ranking { Ranking, Score }
-import ./search
 import ./workable { is_workable }
 import ./yard { Invalid, NobodyTrained, Positive, Yard }
 
@@ -59,48 +59,6 @@ fn report_too_large(yard: Yard, size: Str) -> u8 {
   io.report(1, "paintline: {system.unquoted_line(message)}")
 }
 
-type Plan = as_given | every_order | search
-
-fn plan_for(yard: Yard, options: Options) -> Plan {
-  if not options.lineup.is_empty() { return :as_given }
-  if lineups.can_try_every_order(yard, options.tries) { :every_order } else { :search }
-}
-
-// Returns the lineups to measure first. There are none if no order of the crew is workable.
-fn choose_lineups(yard: Yard, options: Options) -> List<Lineup> {
-  claim if succeeds {
-    every lineup in result { is_workable(lineup, yard) }
-  }
-
-  // Without --lineup it's every workable order or a search's opening, and with it, just the lineups
-  // that were asked for.
-  claim match plan_for(yard, options) {
-    :as_given => fails or result.size >= 1
-    :every_order => succeeds and result == lineups.every_workable_order(yard, options.tries)
-    :search => succeeds and result == search.opening(yard, options.tries)
-  }
-
-  claim if succeeds {
-    every names in options.lineup { result.has(lineups.parse(yard, names)) }
-  }
-
-  claim if succeeds and not options.lineup.is_empty() {
-    every lineup in result {
-      any names in options.lineup { lineup == lineups.parse(yard, names) }
-    }
-  }
-
-  match plan_for(yard, options) {
-    :as_given => {
-      var chosen = List<Lineup>()
-      for names in options.lineup { chosen.push_unique(lineups.parse(yard, names)) }
-      chosen
-    }
-    :every_order => lineups.every_workable_order(yard, options.tries)
-    :search => search.opening(yard, options.tries)
-  }
-}
-
 // Keeping every lineup's stints would take a lot of memory, so one that's charted is run again.
 fn close_up(title: Str, yard: Yard, score: Score, options: Options) -> Text {
   proved require is_workable(score.lineup, yard), is_within_limits(yard, options.panels)
@@ -119,37 +77,40 @@ fn close_up(title: Str, yard: Yard, score: Score, options: Options) -> Text {
   parts.join("\n")
 }
 
-// It's the search's ranking, or with --absences, what they left of it.
+// It's the plan's ranking, or with --absences, what they left of it.
 spec fn is_final(shown: Ranking, options: Options) -> Bool {
   if options.absences {
     last absences.run(_, left, _) returned _ and shown == left
   } else {
-    last search.run returned ranked and shown == ranked
+    last Plan.carry_out returned ranked and shown == ranked
   }
 }
 
 fn compare(yard: Yard, options: Options) -> u8 {
   // A run gets as far as choosing lineups just if it fits on the clock and isn't too large.
-  claim (choose_lineups called)
+  claim (Plan.choose called)
     == (brigade.fits_on_clock(yard, options.panels) and is_within_limits(yard, options.panels))
 
-  // Every lineup that was chosen is measured on the whole order, and only a search adds others.
-  claim before search.run(in_yard, first, tries, panels) {
-    in_yard == yard
-      and panels == options.panels
-      and last choose_lineups returned chosen
-      and first == chosen
-      and tries == (if plan_for(yard, options) is :search { options.tries } else { chosen.size })
+  // The plan is chosen from the options, and carried out once, on the whole order.
+  claim before Plan.choose(in_yard, given, tries) {
+    in_yard == yard and given == options.lineup and tries == options.tries
   }
 
-  claim search.run.calls.size <= 1
+  claim before Plan.carry_out(followed, in_yard, panels) {
+    in_yard == yard
+      and panels == options.panels
+      and last Plan.choose returned chosen
+      and followed == chosen
+  }
+
+  claim Plan.carry_out.calls.size <= 1
 
   // Absences are only tried if they're asked for. They start from that ranking, on the same order.
   claim before absences.run(in_yard, given, panels) {
     options.absences
       and in_yard == yard
       and panels == options.panels
-      and last search.run returned ranked
+      and last Plan.carry_out returned ranked
       and given == ranked
   }
 
@@ -157,7 +118,7 @@ fn compare(yard: Yard, options: Options) -> u8 {
 
   // What the report says was tried is just what it would be without --absences.
   claim before comparison.introduction(in_yard, counted, _, _) {
-    in_yard == yard and last search.run returned found and counted == found
+    in_yard == yard and last Plan.carry_out returned found and counted == found
   }
 
   // The recommendation is made from the final ranking, and so is the close-up under that title.
@@ -165,7 +126,7 @@ fn compare(yard: Yard, options: Options) -> u8 {
     in_yard == yard
       and panels == options.panels
       and is_final(shown, options)
-      and last search.run returned found
+      and last Plan.carry_out returned found
       and first_choice == found.recommended().lineup
   }
 
@@ -198,21 +159,22 @@ fn compare(yard: Yard, options: Options) -> u8 {
     return report_too_large(yard, "--panels: the order has {options.panels.with_commas()} panels")
   }
 
-  first = choose_lineups(yard, options) catch bad { return report_bad_lineup(yard, bad) }
-  if first.is_empty() {
+  plan = Plan.choose(yard, options.lineup, options.tries) catch bad {
+    return report_bad_lineup(yard, bad)
+  }
+
+  if plan.lineups.is_empty() {
     return io.report(
       1,
       "paintline: no order of the whole crew is workable, so try leaving someone out with --lineup",
     )
   }
 
-  plan = plan_for(yard, options)
-  tries = if plan is :search { options.tries } else { first.size }
-  tried = search.run(yard, first, tries, options.panels)
+  tried = plan.carry_out(yard, options.panels)
   var ranked = copy tried
   costs = if options.absences { absences.run(yard, edit ranked, options.panels) } else { none }
   var sections: List<Text> = [
-    comparison.introduction(yard, tried, options.panels, is_as_given: plan is :as_given)
+    comparison.introduction(yard, tried, options.panels, is_as_given: plan.method is :as_given)
       + comparison.additions(tried, ranked),
     comparison.output_chart(yard, ranked, options.panels, options.top),
     comparison.recommendation(yard, ranked, tried.recommended().lineup, options.panels),

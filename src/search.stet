@@ -1,9 +1,9 @@
-// Measures lineups, and looks for better ones when there are too many orders to try them all.
+// Looks for better lineups, when there are too many orders to try them all.
 import random
-import ./brigade { Lineup, is_within_limits }
+import ./brigade { Lineup, is_within_limits, was_measured }
 import ./lineups { is_whole_crew, is_workable_order }
 import ./ranking { Ranking }
-import ./workable { is_workable }
+import ./workable
 import ./yard { Positive, Yard }
 
 // One swap can change the output a lot, so varying just the best lineup soon gets stuck.
@@ -29,19 +29,11 @@ pub fn opening(yard: Yard, tries: Positive) -> List<Lineup> {
   found
 }
 
-pub spec fn was_measured(lineup: Lineup, seconds: Int) -> Bool {
-  any brigade.measure(_, batch, _) returned found {
-    any index in 0..batch.size { batch[index] == lineup and found.get(index) == seconds }
-  }
-}
-
 // Measures the `first` lineups, and then rounds of others until it has made `tries` in all.
 pub fn run(yard: Yard, first: [Lineup], tries: Int, panels: Positive) -> Ranking {
   require first.size >= 1
   proved require is_within_limits(yard, panels)
-  proved require every lineup in first {
-    is_workable(lineup, yard) and (first.size >= tries or is_whole_crew(lineup, yard))
-  }
+  proved require every lineup in first { is_workable_order(lineup, yard) }
 
   // The first lineups are all ranked. Any others are orders of the whole crew, within the tries.
   claim every lineup in first {
@@ -50,8 +42,7 @@ pub fn run(yard: Yard, first: [Lineup], tries: Int, panels: Positive) -> Ranking
 
   claim result.scores.size <= max(first.size, tries)
   claim every score in result.scores {
-    is_workable(score.lineup, yard)
-      and (first.has(score.lineup) or first.size < tries and is_whole_crew(score.lineup, yard))
+    is_workable_order(score.lineup, yard) and (first.has(score.lineup) or first.size < tries)
   }
 
   // Each is ranked by its own time on the whole order.
@@ -66,9 +57,7 @@ pub fn run(yard: Yard, first: [Lineup], tries: Int, panels: Positive) -> Ranking
   var tried = copy first, times = brigade.measure(yard, first, panels)
   loop {
     invariant every index, lineup in tried {
-      is_workable(lineup, yard)
-        and (first.size >= tries or is_whole_crew(lineup, yard))
-        and was_measured(lineup, times[index])
+      is_workable_order(lineup, yard) and was_measured(lineup, times[index])
     }
 
     invariant every brigade.measure(_, _, _) returned found {
