@@ -2,6 +2,7 @@
 import unicode
 import ./absences { Table }
 import ./brigade { Lineup }
+import ./findings { Extent, Findings }
 import ./format
 import ./lineups
 import ./ranking { Ranking, Score }
@@ -9,31 +10,26 @@ import ./yard { Positive, Yard }
 
 const bar_width = 16
 
-// `is_as_given` says that the lineups came from --lineup, so that --tries had no part in it.
-pub fn introduction(yard: Yard, ranking: Ranking, panels: Positive, is_as_given: Bool) -> Text {
-  tried = ranking.scores.map(score => score.lineup)
-  extent = if lineups.has_every_order(yard, tried) {
-    "That's every order of the crew."
-  } else if is_as_given {
-    "That isn't every order of the crew."
-  } else if lineups.order_not_among(yard, tried) is none {
-    "That's every order of the crew that's workable."
-  } else {
-    "That isn't every order of the crew.\nA larger --tries may find a better one."
-  }
-
-  """
+pub fn introduction(yard: Yard, found: Findings, panels: Positive) -> Text {
+  var text: Text = """
     An order of {panels.with_noun("panel", "panels")}, with {yard.units().with_noun("unit", "units")} of work on each.
-    Tried {tried.size.with_noun("lineup", "lineups")}. {extent}
+    Tried {found.tried.count.with_noun("lineup", "lineups")}. {describe(found.tried.extent)}
 
     """
+
+  shorter = found.ranking.scores.size - found.tried.count
+  if shorter > 0 {
+    text.add("The ranking also has {shorter.with_noun("shorter lineup", "shorter lineups")}.\n")
+  }
+
+  text
 }
 
-// Ends the introduction, if absences added to the lineups that were `tried`.
-pub fn additions(tried: Ranking, ranking: Ranking) -> Text {
-  count = ranking.scores.size - tried.scores.size
-  if count == 0 { return "" }
-  "The ranking also has {count.with_noun("shorter lineup", "shorter lineups")}.\n"
+table describe(extent: Extent) -> Str {
+  :every_order          => "That's every order of the crew."
+  :every_workable_order => "That's every order of the crew that's workable."
+  :only_given           => "That isn't every order of the crew."
+  :out_of_tries         => "That isn't every order of the crew.\nA larger --tries may find a better one."
 }
 
 // Charts the output of the `top` best lineups, the worst, and the one that goes slowest first.

@@ -1,4 +1,6 @@
 import ./absences { Absence }
+import ./findings { Tried }
+import ./plan { Method }
 
 const shop = Yard.parse("stage coloring 6\npainter a 3\npainter b 2\npainter c 1")
 
@@ -9,23 +11,28 @@ fn sample() -> Ranking {
   )
 }
 
-expect introduction(shop, sample(), 1, is_as_given: each(false, true))
+// The introduction to a run of one panel, without absences.
+fn introduce(crew: Yard, ranking: Ranking, method: Method) -> Text {
+  introduction(crew, Findings { tried: Tried.new(crew, method, ranking), ranking }, 1)
+}
+
+expect introduce(shop, sample(), each(Method.every_order, Method.as_given))
   == "An order of 1 panel, with 6 units of work on each.\nTried 6 lineups. That's every order of the crew.\n"
 
 test "the introduction says whether the orders that were skipped were all unworkable" {
   relay = Yard.parse("stage x 1\nstage y 1\npainter a 1 -\npainter b - 1")
   one = Ranking.new([[0, 1]], [60])
-  expect introduction(relay, one, 1, is_as_given: false)
+  expect introduce(relay, one, each(Method.every_order, Method.search(1)))
     .ends_with("Tried 1 lineup. That's every order of the crew that's workable.\n")
-  expect introduction(relay, one, 1, is_as_given: true)
+  expect introduce(relay, one, :as_given)
     .ends_with("Tried 1 lineup. That isn't every order of the crew.\n")
 }
 
 test "more tries are only suggested after a search" {
   one = Ranking.new([[0, 1, 2]], [60])
-  expect introduction(shop, one, 1, is_as_given: false)
+  expect introduce(shop, one, :search(1))
     .ends_with("That isn't every order of the crew.\nA larger --tries may find a better one.\n")
-  expect introduction(shop, one, 1, is_as_given: true)
+  expect introduce(shop, one, :as_given)
     .ends_with("Tried 1 lineup. That isn't every order of the crew.\n")
 }
 

@@ -1,15 +1,11 @@
 import cli
 import io
 import system
-import ./absences
-import ./balance
 import ./brigade { is_within_limits }
-import ./chart
-import ./comparison
+import ./findings { Findings }
 import ./lineups { BadLineup }
 import ./plan { Plan }
-import ./ranking { Ranking, Score }
-import ./workable { is_workable }
+import ./report
 import ./yard { Invalid, NobodyTrained, Positive, Yard }
 
 const standard_yard: Str = embed "../yards/standard.txt"
@@ -37,12 +33,12 @@ fn read_yard(file: cli.File?) -> Yard {
   }
 }
 
-fn report_invalid(invalid: Invalid) -> u8 {
+fn refuse_invalid_yard(invalid: Invalid) -> u8 {
   number = invalid.line_number else return io.report(1, "paintline: {invalid.problem.message}")
   io.report(1, "paintline: line {number}: {invalid.problem.message}")
 }
 
-fn report_bad_lineup(yard: Yard, bad: BadLineup) -> u8 {
+fn refuse_bad_lineup(yard: Yard, bad: BadLineup) -> u8 {
   match bad {
     :unknown(name) => io.report(2, "paintline: --lineup: the yard has no painter named {name}")
     :repeated(name) => io.report(2, "paintline: --lineup: {name} can't be in two places")
@@ -53,36 +49,29 @@ fn report_bad_lineup(yard: Yard, bad: BadLineup) -> u8 {
   }
 }
 
-fn report_too_large(yard: Yard, size: Str) -> u8 {
-  most = brigade.size_limit(yard).with_commas()
-  message = "{size}, and a crew of {yard.painters.size} may have at most {most}"
-  io.report(1, "paintline: {system.unquoted_line(message)}")
+fn refuse_no_workable_order() -> u8 {
+  io.report(
+    1,
+    "paintline: no order of the whole crew is workable, so try leaving someone out with --lineup",
+  )
 }
 
-// Keeping every lineup's stints would take a lot of memory, so one that's charted is run again.
-fn close_up(title: Str, yard: Yard, score: Score, options: Options) -> Text {
-  proved require is_workable(score.lineup, yard), is_within_limits(yard, options.panels)
+// Returns why a run is too large, if it is. The first limit that it breaks is the one that's named.
+fn size_refusal(yard: Yard, panels: Positive) -> Text? {
+  claim (result is none) == (brigade.fits_on_clock(yard, panels) and is_within_limits(yard, panels))
 
-  stints = brigade.trace(yard, score.lineup, options.panels)
-  if stints[stints.size - 1][options.panels - 1].gave_at != score.seconds {
-    panic("a lineup takes the same time on every run")
+  if not brigade.fits_on_clock(yard, panels) {
+    return "the order could take more seconds than the clock can count"
   }
 
-  parts: List<Text> = [
-    "{title}: {lineups.names(yard, score.lineup)}\n{balance.verdict(yard, stints)}",
-    chart.handovers(yard, score.lineup, stints, options.rows),
-    balance.shares(yard, score.lineup, stints),
-  ]
-
-  parts.join("\n")
-}
-
-// It's the plan's ranking, or with --absences, what they left of it.
-spec fn is_final(shown: Ranking, options: Options) -> Bool {
-  if options.absences {
-    last absences.run(_, left, _) returned _ and shown == left
+  most = brigade.size_limit(yard)
+  limit = "a crew of {yard.painters.size} may have at most {most.with_commas()}"
+  if yard.step_count() > most {
+    "the line has {yard.step_count().with_commas()} steps, and {limit}"
+  } else if panels > most {
+    "--panels: the order has {panels.with_commas()} panels, and {limit}"
   } else {
-    last Plan.carry_out returned ranked and shown == ranked
+    none
   }
 }
 
@@ -91,106 +80,42 @@ fn compare(yard: Yard, options: Options) -> u8 {
   claim (Plan.choose called)
     == (brigade.fits_on_clock(yard, options.panels) and is_within_limits(yard, options.panels))
 
-  // The plan is chosen from the options, and carried out once, on the whole order.
+  // Each step gets this yard, these options and what the step before it returned.
   claim before Plan.choose(in_yard, given, tries) {
     in_yard == yard and given == options.lineup and tries == options.tries
   }
 
-  claim before Plan.carry_out(followed, in_yard, panels) {
+  claim before Findings.gather(in_yard, followed, panels, with_absences) {
     in_yard == yard
       and panels == options.panels
+      and with_absences == options.absences
       and last Plan.choose returned chosen
       and followed == chosen
   }
 
-  claim Plan.carry_out.calls.size <= 1
-
-  // Absences are only tried if they're asked for. They start from that ranking, on the same order.
-  claim before absences.run(in_yard, given, panels) {
-    options.absences
-      and in_yard == yard
-      and panels == options.panels
-      and last Plan.carry_out returned ranked
-      and given == ranked
-  }
-
-  claim absences.run.calls.size <= 1
-
-  // What the report says was tried is just what it would be without --absences.
-  claim before comparison.introduction(in_yard, counted, _, _) {
-    in_yard == yard and last Plan.carry_out returned found and counted == found
-  }
-
-  // The recommendation is made from the final ranking, and so is the close-up under that title.
-  claim before comparison.recommendation(in_yard, shown, first_choice, panels) {
+  claim before report.write(in_yard, shown, panels, _, _) {
     in_yard == yard
       and panels == options.panels
-      and is_final(shown, options)
-      and last Plan.carry_out returned found
-      and first_choice == found.recommended().lineup
+      and last Findings.gather returned gathered
+      and shown == gathered
   }
 
-  claim before comparison.absence_tables(in_yard, shown, panels) {
-    in_yard == yard
-      and panels == options.panels
-      and last absences.run returned found
-      and shown == found
-  }
+  // Nothing is measured but the one set of findings, and a run that succeeds reports them.
+  claim Findings.gather.calls.size <= 1
+  claim never uses brigade.measure except [Findings.gather]
+  claim if result == 0 { report.write called }
 
-  claim before close_up(title, in_yard, score, _) {
-    in_yard == yard
-      and if title == "RECOMMENDED" {
-        last comparison.recommendation(_, shown, _, _) returned _ and score == shown.recommended()
-      }
-  }
-
-  claim if result == 0 { comparison.recommendation called }
-  claim if result == 0 and options.absences { comparison.absence_tables called }
-
-  if not brigade.fits_on_clock(yard, options.panels) {
-    return io.report(1, "paintline: the order could take more seconds than the clock can count")
-  }
-
-  if yard.step_count() > brigade.size_limit(yard) {
-    return report_too_large(yard, "the line has {yard.step_count().with_commas()} steps")
-  }
-
-  if options.panels > brigade.size_limit(yard) {
-    return report_too_large(yard, "--panels: the order has {options.panels.with_commas()} panels")
+  if size_refusal(yard, options.panels) is some(reason) {
+    return io.report(1, "paintline: {system.unquoted_line(reason)}")
   }
 
   plan = Plan.choose(yard, options.lineup, options.tries) catch bad {
-    return report_bad_lineup(yard, bad)
+    return refuse_bad_lineup(yard, bad)
   }
 
-  if plan.lineups.is_empty() {
-    return io.report(
-      1,
-      "paintline: no order of the whole crew is workable, so try leaving someone out with --lineup",
-    )
-  }
-
-  tried = plan.carry_out(yard, options.panels)
-  var ranked = copy tried
-  costs = if options.absences { absences.run(yard, edit ranked, options.panels) } else { none }
-  var sections: List<Text> = [
-    comparison.introduction(yard, tried, options.panels, is_as_given: plan.method is :as_given)
-      + comparison.additions(tried, ranked),
-    comparison.output_chart(yard, ranked, options.panels, options.top),
-    comparison.recommendation(yard, ranked, tried.recommended().lineup, options.panels),
-  ]
-
-  if costs is some(tables) {
-    sections.push(comparison.absence_tables(yard, tables, options.panels))
-  }
-
-  sections.push(chart.key(yard))
-  sections.push(close_up("RECOMMENDED", yard, ranked.recommended(), options))
-  if ranked.scores.size > 1 {
-    sections.push(close_up("RANKED LAST", yard, ranked.worst(), options))
-  }
-
-  Console.print(sections.join("\n").trim_end())
+  if plan.lineups.is_empty() { return refuse_no_workable_order() }
+  found = Findings.gather(yard, plan, options.panels, with_absences: options.absences)
+  Console.print(report.write(yard, found, options.panels, options.top, options.rows).trim_end())
   0
 }
 
@@ -198,7 +123,7 @@ fn main() -> u8 {
   options = cli.read<Options>("paintline") catch e { return cli.report(e) }
   loaded = read_yard(options.yard) catch e {
     return match e {
-      Invalid(invalid) => report_invalid(invalid)
+      Invalid(invalid) => refuse_invalid_yard(invalid)
       NobodyTrained(gap) => io.report(1, "paintline: nobody is trained for {gap.stage}")
       io.Error(reason) => io.report(2, "paintline: {reason}")
     }
