@@ -1,9 +1,8 @@
 import ./model { Sketch }
-
-fn as_listed(shop: Yard) -> Lineup { List.filled_by(shop.painters.size, index => index) }
+import ./samples { as_listed }
 
 fn model_score(shop: Yard, lineup: Lineup, panels: Int) -> Score {
-  Score { lineup, seconds: model.run(shop, lineup, panels)[lineup.size - 1][panels - 1].gave_at }
+  Score { lineup, seconds: model.finishing_time(shop, lineup, panels) }
 }
 
 fn model_absences(shop: Yard, lineup: Lineup, panels: Int) -> List<Absence> {
@@ -34,7 +33,7 @@ test "if the only painter is off, nobody is left" {
 }
 
 fn ranking_of(shop: Yard, lineup: Lineup, panels: Int) -> Ranking {
-  Ranking.new([lineup], [model_score(shop, lineup, panels).seconds])
+  Ranking.new([lineup], [model.finishing_time(shop, lineup, panels)])
 }
 
 test "the tables are for the first and last recommendations, and nothing is quicker" (

@@ -1,4 +1,5 @@
 import ./model { Sketch }
+import ./samples { as_listed }
 
 const shop =
   Yard.parse("stage priming 4 in steps of 4\nstage coloring 16\npainter a 1\npainter b 1")
@@ -73,7 +74,7 @@ test "the shares of a day that was worked out by hand" {
 
 test "all of the work is somebody's, and nobody has more time than the day" (sketch: Sketch) {
   crew = sketch.yard()
-  stints = model.run(crew, List.filled_by(crew.painters.size, index => index), sketch.panels)
+  stints = model.run(crew, as_listed(crew), sketch.panels)
   var units = 0
   for place, own in stints {
     day = sum_up(own, Route.new(crew, crew.painters[place]), units_before_boundaries(crew))

@@ -1,8 +1,7 @@
 import random
 import ./model { Sketch }
+import ./samples { as_listed }
 import ./yard { Painter }
-
-fn as_listed(shop: Yard) -> Lineup { List.filled_by(shop.painters.size, index => index) }
 
 test "the threads agree with a model that has one clock" (sketch: Sketch) {
   shop = sketch.yard()
@@ -55,10 +54,6 @@ test "the day starts at each painter's first stage, or beside the painter behind
   expect stints == model.run(shop, [0, 1, 2, 3], 4)
 }
 
-fn model_time(shop: Yard, lineup: Lineup, panels: Int) -> Int {
-  model.run(shop, lineup, panels)[lineup.size - 1][panels - 1].gave_at
-}
-
 // Some of the crew, in any order that's workable.
 fn draw_lineup(shop: Yard, edit rng: random.Rng) -> Lineup {
   loop {
@@ -72,21 +67,21 @@ test "lineups that run together take as long as each does in the model" (sketch:
   var rng = random.new(seed)
   lineups = List.filled_by(3, _ => draw_lineup(shop, edit rng))
   expect measure(shop, lineups, sketch.panels)
-    == lineups.map(lineup => model_time(shop, lineup, sketch.panels))
+    == lineups.map(lineup => model.finishing_time(shop, lineup, sketch.panels))
 }
 
 test "lineups that share threads don't jam, in whatever order those run" {
   shop = Yard.parse("stage coloring 6\npainter a 3\npainter b 1\npainter c 2\nwalk 1")
   lineups: List<Lineup> = [[0, 1, 2], [2, 1, 0], [1, 0]]
   times = simulate(only: [], () => measure(shop, lineups, 3))
-  expect times == lineups.map(lineup => model_time(shop, lineup, 3))
+  expect times == lineups.map(lineup => model.finishing_time(shop, lineup, 3))
 }
 
 test "times stay in order across batches" {
   shop = Yard.parse("stage coloring 6\npainter a 3\npainter b 1\npainter c 2")
   var rng = random.new(1)
   lineups = List.filled_by(max_lineups_at_once + 5, _ => draw_lineup(shop, edit rng))
-  expect measure(shop, lineups, 2) == lineups.map(lineup => model_time(shop, lineup, 2))
+  expect measure(shop, lineups, 2) == lineups.map(lineup => model.finishing_time(shop, lineup, 2))
 }
 
 test batch_size {
@@ -110,7 +105,7 @@ test "an order that only just fits on the clock runs" (sketch: Sketch) {
   }
 
   expect measure(large, [as_listed(small)], sketch.panels)
-    == [model_time(small, as_listed(small), sketch.panels) * scale]
+    == [model.finishing_time(small, as_listed(small), sketch.panels) * scale]
   expect not fits_on_clock(large, 2 * sketch.panels)
 }
 
@@ -119,7 +114,7 @@ const specialists: Str = embed "../yards/specialists.txt"
 test "the two best lineups of the specialists' yard take as long as in the model" {
   shop = Yard.parse(specialists)
   best: List<Lineup> = [[2, 1, 4, 0, 3], [0, 1, 4, 2, 3]]
-  expect best.map(lineup => model_time(shop, lineup, 200)) == [129_698, 129_901]
+  expect best.map(lineup => model.finishing_time(shop, lineup, 200)) == [129_698, 129_901]
   expect measure(shop, best, 200) == [129_698, 129_901]
 }
 

@@ -1,3 +1,4 @@
+import ./samples { as_listed }
 import ./yard { Painter, Stage }
 
 // Ten columns to a unit, and five steps.
@@ -81,7 +82,7 @@ test "every band starts with a mark, and the rest of it is the painter's shade" 
   }
 
   columns = columns_of(crew)
-  row = bands(crew, List.filled_by(hands.size, place => place), stints, 0, columns)
+  row = bands(crew, as_listed(crew), stints, 0, columns)
   var marks = List<Int>(), column = 0
   for c in row.chars {
     if shades.has("{c}") {

@@ -2,6 +2,7 @@
 import server/scenarios { CommandResult, run_command, write_file }
 import ./format
 import ./model
+import ./samples { as_listed, standard_stages, standard_yard_with, yard_text }
 
 fn with_tool(scene: fn()) {
   scenarios.run(
@@ -79,7 +80,7 @@ test "no lineup is quicker in the model than the recommended one" (paces: [[Pace
   for index, own in paces { text.add("\npainter p{index} {own[0]} {own[1]}") }
   shop = Yard.parse(text)
   timed = [[0, 1, 2], [0, 2, 1], [1, 0, 2], [1, 2, 0], [2, 0, 1], [2, 1, 0]].map(order => {
-    (model.run(shop, order, 8)[2][7].gave_at, "p{order[0]},p{order[1]},p{order[2]}")
+    (model.finishing_time(shop, order, 8), "p{order[0]},p{order[1]},p{order[2]}")
   })
 
   with_tool(() => {
@@ -111,7 +112,7 @@ test "the best lineup is found, even if it isn't in the first batch" with scenar
     """
   shop = Yard.parse(text)
   tried = lineups.every_workable_order(shop, 720)
-  times = tried.map(lineup => model.run(shop, lineup, 12)[5][11].gave_at)
+  times = tried.map(lineup => model.finishing_time(shop, lineup, 12))
   best = times.find_min_by(seconds => seconds) else panic("some were tried")
   expect best >= 512
 
@@ -124,14 +125,6 @@ test "the best lineup is found, even if it isn't in the first batch" with scenar
     )
   })
 }
-
-const standard_stages = """
-  stage priming 8 in steps of 4
-  stage outlining 14
-  stage coloring 26
-  stage lacquering 12 in steps of 4
-
-  """
 
 test "says what's wrong with a crew's training" with scenarios {
   with_tool(() => {
@@ -164,10 +157,6 @@ test "if no order of the whole crew is workable, someone can be left out" with s
     )
     expect run_command("yard --lineup Asha").exit_code == 0
   })
-}
-
-fn standard_yard_with(coloring: Int) -> Text {
-  standard_yard.replace("coloring   26", "coloring {coloring}")
 }
 
 test "a line that's too long for the yard's crew is refused, whoever is in the lineup"
@@ -229,22 +218,6 @@ fn rows_under(report: Str, heading: Str) -> List<List<Str>> {
   lines[at + 1..at + size].map(line => line.words().list())
 }
 
-fn yard_text(shop: Yard) -> Text {
-  var text = "walk {shop.walk}"
-  for stage in shop.stages {
-    text.add("\nstage s {stage.units} in steps of {stage.step_units}")
-  }
-
-  for painter in shop.painters {
-    text.add("\npainter {painter.name}")
-    for stage in 0..shop.stages.size {
-      text.add(if painter.pace_for(stage) is some(pace) { " {pace}" } else { " -" })
-    }
-  }
-
-  text
-}
-
 fn recommended_in(report: Str) -> List<Str> {
   rows_under(report, "lineup, first to last")[0][1].split(',').list()
 }
@@ -271,11 +244,10 @@ test "--absences answers for the lineup that was asked about, and says all that 
   sketch: model.Sketch,
 ) with scenarios {
   shop = sketch.yard()
-  as_listed = shop.painters.map(painter => painter.name).join(",")
   with_tool(() => {
     write_file("drawn", yard_text(shop))
     command = "drawn --panels {sketch.panels} --tries 6 --top 20"
-    choice = each("", "--lineup {as_listed}")
+    choice = each("", "--lineup {lineups.names(shop, as_listed(shop))}")
     plain = run_command("{command} {choice}").stdout
     report = run_command("{command} {choice} --absences").stdout
     (asked, recommended) = (recommended_in(plain), recommended_in(report))

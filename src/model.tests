@@ -147,6 +147,11 @@ pub fn run(yard: Yard, lineup: [Int], panels: Int) -> List<List<Stint>> {
   floor.workers.map(worker => worker.stints)
 }
 
+// Returns when the last painter lets go of the last panel.
+pub fn finishing_time(yard: Yard, lineup: [Int], panels: Int) -> Int {
+  run(yard, lineup, panels)[lineup.size - 1][panels - 1].gave_at
+}
+
 fn Floor.tick(edit self) {
   for place in 0..@workers.size { @end_activity(place) }
 

@@ -1,10 +1,11 @@
 import random
 import ./model { Sketch }
+import ./samples { as_listed }
 
 // Calls on the painters at random, until none of them can do anything.
 fn rehearse(sketch: Sketch, seed: u8) -> Rehearsal {
   shop = sketch.yard()
-  lineup: Lineup = List.filled_by(shop.painters.size, index => index)
+  lineup = as_listed(shop)
   var rehearsal = Rehearsal.new(shop, lineup, sketch.panels, keeps_stints: true, first_seat: seed)
   var rng = random.new(seed), stuck = Set<Int>()
   while stuck.size < lineup.size {

@@ -1,4 +1,5 @@
 import ./model { Training }
+import ./samples { standard_stages }
 
 // Two primers, somebody who can do everything, and somebody who only does the last stage.
 const apprentices = [(0, 0), (0, 0), (0, 3), (3, 3)]
@@ -37,7 +38,7 @@ test "a search spends its tries on different workable orders, and ranks them all
   expect scores.size == min(tries, orders.size) and tried.size == scores.size
   expect Set.of(orders).has_all(tried)
   for score in scores {
-    expect score.seconds == model.run(shop, score.lineup, 2)[score.lineup.size - 1][1].gave_at
+    expect score.seconds == model.finishing_time(shop, score.lineup, 2)
   }
 
   required: List<List<Int>> = [slowest_first, slowest_first.reversed()]
@@ -66,20 +67,18 @@ test "the order in which threads run doesn't change a search" {
 // Of all 40,320 orders, the best takes 10,087 s. Of the 720 nearest to slowest first, it's 10,785
 // s.
 test "a search gets within 1% of the best order, when that's far from slowest first" {
-  shop = Yard.parse("""
-    stage priming 8 in steps of 4
-    stage outlining 14
-    stage coloring 26
-    stage lacquering 12 in steps of 4
-    painter a 42 97 33 57
-    painter b 40 88 82 85
-    painter c 108 73 51 37
-    painter d 87 28 74 80
-    painter e 102 25 82 59
-    painter f 54 100 38 65
-    painter g 28 27 28 108
-    painter h 94 26 73 52
-    walk 1
-    """)
+  shop = Yard.parse(
+    standard_stages + """
+      painter a 42 97 33 57
+      painter b 40 88 82 85
+      painter c 108 73 51 37
+      painter d 87 28 74 80
+      painter e 102 25 82 59
+      painter f 54 100 38 65
+      painter g 28 27 28 108
+      painter h 94 26 73 52
+      walk 1
+      """
+  )
   expect run(shop, opening(shop, 720), 720, 20).recommended().seconds <= 10_187
 }

@@ -1,4 +1,5 @@
 import ./model { Training }
+import ./samples { as_listed }
 
 // Painters p0 to p4 can do a, b, c and d; a; a and b; c and d; and d.
 fn mixed_crew() -> Yard { model.trained_crew([(0, 3), (0, 0), (0, 1), (2, 3), (3, 3)]) }
@@ -26,6 +27,6 @@ test "a painter can cross somebody who isn't right behind them" {
 
 test "a lineup has a fault just if the model says that it's unworkable" (training: Training) {
   shop = training.yard()
-  lineup: Lineup = List.filled_by(shop.painters.size, painter => painter)
+  lineup = as_listed(shop)
   expect (find_fault(shop, lineup) is none) == model.is_workable(shop, lineup)
 }
