@@ -2,6 +2,7 @@
 import server/scenarios { CommandResult, run_command, write_file }
 import ./format
 import ./model
+import ./report_reader { ranking_rows, recommended_in, rows_under, seconds_in }
 import ./samples { as_listed, standard_stages, standard_yard_with, yard_text }
 
 fn with_tool(scene: fn()) {
@@ -22,6 +23,8 @@ fn refused(exit_code: u8, message: Str) -> CommandResult {
   CommandResult { exit_code, stderr: "paintline: {message}\n" }
 }
 
+// --- Options and yards ---
+
 test "uses the standard yard if it isn't given one" with scenarios {
   with_tool(() => {
     expect run_command("--panels 2").stdout.contains("Tried 24 lineups. That's every order")
@@ -29,27 +32,14 @@ test "uses the standard yard if it isn't given one" with scenarios {
   })
 }
 
-test "tries only the lineups that it's given, each once" with scenarios {
+test "--help lists --absences, and says that it may recommend a shorter lineup" with scenarios {
   with_tool(() => {
-    report = run_command("pair --panels 5 -l Bilal -l Asha -l Bilal").stdout
-    expect report.contains("Tried 2 lineups.")
-    expect report.contains("Recommended: Asha, at 10.000 panels an hour.")
-  })
-}
-
-test "a crew of seven gets 720 tries" with scenarios {
-  var text = "stage coloring 2"
-  for number in 1..=7 { text.add("\npainter p{number} {number}") }
-  with_tool(() => {
-    write_file("seven", text)
-    expect run_command("seven --panels 1").stdout.contains("Tried 720 lineups. That isn't every")
-  })
-}
-
-test "the worst lineup is only shown up close if there's more than one" with scenarios {
-  with_tool(() => {
-    expect run_command("pair -l Bilal -l Asha").stdout.contains("RANKED LAST: Bilal\n")
-    expect not run_command("pair -l Bilal").stdout.contains("RANKED LAST")
+    help = run_command("--help").stdout
+    expect help.contains("\n  --absences  ")
+    expect help.words()
+      .list()
+      .join(" ")
+      .contains("shorter lineup if it's quicker, even with --lineup")
   })
 }
 
@@ -71,6 +61,119 @@ test "says what's wrong with a yard" with scenarios {
     expect run_command("missing") == refused(2, "\"missing\": no such file or folder")
   })
 }
+
+test "says what's wrong with a crew's training" with scenarios {
+  with_tool(() => {
+    write_file("broken", "{standard_stages}painter Asha 54\npainter Imran 60 - - 70\n")
+    expect run_command("broken")
+      == refused(1, "line 6: a painter can't have a `-` between two numbers")
+
+    write_file("short", "{standard_stages}painter Asha 54 54 54 -\npainter Imran 60 80 - -\n")
+    expect run_command("short") == refused(1, "nobody is trained for lacquering")
+  })
+}
+
+// --- Runs that are too large ---
+
+test "a line that's too long for the yard's crew is refused, whoever is in the lineup"
+    with scenarios {
+  (coloring, steps) = each((26_000_000, "26,000,019"), (2_499_982, "2,500,001"))
+  with_tool(() => {
+    write_file("yard", standard_yard_with(coloring))
+    expect run_command("yard --panels 5 {each("", "--lineup Chandra")}")
+      == refused(1, "the line has {steps} steps, and a crew of 4 may have at most 2,500,000")
+  })
+}
+
+test "an order that's too large for the yard's crew is refused, whoever is in the lineup"
+    with scenarios {
+  with_tool(() => {
+    expect run_command("--panels 2500001 {each("--lineup Asha", "")}") == refused(
+      1,
+      "--panels: the order has 2,500,001 panels, and a crew of 4 may have at most 2,500,000",
+    )
+  })
+}
+
+test "the clock is checked first, then steps, then panels, and then the lineup" with scenarios {
+  with_tool(() => {
+    write_file("yard", standard_yard_with(26_000_000))
+    expect run_command("yard --panels 1000000000000 --lineup Zed")
+      == refused(1, "the order could take more seconds than the clock can count")
+    expect run_command("yard --panels 2500001 --lineup Zed")
+      == refused(1, "the line has 26,000,019 steps, and a crew of 4 may have at most 2,500,000")
+    expect run_command("--panels 2500001 --lineup Zed").stderr.contains("--panels")
+    expect run_command("--panels 2500000 --lineup {each("Zed", "Asha,Zed")}")
+      == refused(2, "--lineup: the yard has no painter named Zed")
+  })
+}
+
+test "it's steps that are limited, and not units" with scenarios {
+  with_tool(() => {
+    write_file("yard", "stage lacquering 90000000 in steps of 30000000\npainter Asha 1")
+    expect run_command("yard --panels 1").exit_code == 0
+  })
+}
+
+// --- Which lineups are tried ---
+
+test "tries only the lineups that it's given, each once" with scenarios {
+  with_tool(() => {
+    report = run_command("pair --panels 5 -l Bilal -l Asha -l Bilal").stdout
+    expect report.contains("Tried 2 lineups.")
+    expect report.contains("Recommended: Asha, at 10.000 panels an hour.")
+  })
+}
+
+test "an unworkable lineup is refused, even after a workable one" with scenarios {
+  crew = "painter Asha 54\npainter Bilal 90\npainter Imran 60 - - -\npainter Lata - - 50 50\n"
+  with_tool(() => {
+    write_file("yard", standard_stages + crew)
+    expect run_command("yard --lineup Imran,Asha --lineup Asha,Lata,Bilal,Imran") == refused(
+      2,
+      "--lineup: Asha,Lata,Bilal,Imran isn't workable: Imran is last, but isn't trained for lacquering",
+    )
+  })
+}
+
+test "if no order of the whole crew is workable, someone can be left out" with scenarios {
+  with_tool(() => {
+    write_file("yard", "{standard_stages}painter Asha 54\npainter Omar - 30 - -\n")
+    expect run_command("yard {each("", "--tries 1")}") == refused(
+      1,
+      "no order of the whole crew is workable, so try leaving someone out with --lineup",
+    )
+    expect run_command("yard --lineup Asha").exit_code == 0
+  })
+}
+
+test "a crew of seven gets 720 tries" with scenarios {
+  var text = "stage coloring 2"
+  for number in 1..=7 { text.add("\npainter p{number} {number}") }
+  with_tool(() => {
+    write_file("seven", text)
+    expect run_command("seven --panels 1").stdout.contains("Tried 720 lineups. That isn't every")
+  })
+}
+
+test "the report says that every workable order was tried exactly when it was" (
+  sketch: model.Sketch,
+) with scenarios {
+  shop = sketch.yard()
+  count = model.workable_orders(shop, lineups.slowest_first(shop)).size
+  tries = each(1, max(1, count - 1), count, count + 1)
+  with_tool(() => {
+    write_file("drawn", yard_text(shop))
+    report = run_command("drawn --panels 1 --tries {tries} --top {count}").stdout
+    rows = ranking_rows(report).filter(row => row[0] != "*")
+    is_finished = Set.of(rows.map(row => row[1])).size == count
+    lines = report.lines()
+    expect lines[1].contains("That's every order of the crew") == is_finished
+    expect lines[2] == if is_finished { "" } else { "A larger --tries may find a better one." }
+  })
+}
+
+// --- The recommendation ---
 
 type Pace = Int where 1 <= it <= 6
 
@@ -126,112 +229,36 @@ test "the best lineup is found, even if it isn't in the first batch" with scenar
   })
 }
 
-test "says what's wrong with a crew's training" with scenarios {
+test "the gain is over the slowest of the lineups that its sentence speaks of" (
+  sketch: model.Sketch,
+) with scenarios {
   with_tool(() => {
-    write_file("broken", "{standard_stages}painter Asha 54\npainter Imran 60 - - 70\n")
-    expect run_command("broken")
-      == refused(1, "line 6: a painter can't have a `-` between two numbers")
+    write_file("drawn", yard_text(sketch.yard()))
+    report = run_command("drawn --panels {sketch.panels} --tries 6 {each("", "--absences")}").stdout
+    (figures, _) = report.cut_text("Each row is a panel")
+    (ranking, _) = figures.cut_text("Recommended:")
+    sentence = figures.lines().first_where(line => line.contains("more than the worst")) else return
 
-    write_file("short", "{standard_stages}painter Asha 54 54 54 -\npainter Imran 60 80 - -\n")
-    expect run_command("short") == refused(1, "nobody is trained for lacquering")
+    // Unless it keeps to the ranking, it speaks of every lineup that's shown.
+    meant = if sentence.contains("ranking") { ranking } else { figures }
+    times = meant.lines().map(line => seconds_in(line)).filter(seconds => seconds > 0).sorted()
+    (best, worst) = (times[0], times[times.size - 1])
+    expect sentence.starts_with("That's {format.percent(worst - best, best)} more")
   })
 }
 
-test "an unworkable lineup is refused, even after a workable one" with scenarios {
-  crew = "painter Asha 54\npainter Bilal 90\npainter Imran 60 - - -\npainter Lata - - 50 50\n"
-  with_tool(() => {
-    write_file("yard", standard_stages + crew)
-    expect run_command("yard --lineup Imran,Asha --lineup Asha,Lata,Bilal,Imran") == refused(
-      2,
-      "--lineup: Asha,Lata,Bilal,Imran isn't workable: Imran is last, but isn't trained for lacquering",
-    )
-  })
-}
-
-test "if no order of the whole crew is workable, someone can be left out" with scenarios {
-  with_tool(() => {
-    write_file("yard", "{standard_stages}painter Asha 54\npainter Omar - 30 - -\n")
-    expect run_command("yard {each("", "--tries 1")}") == refused(
-      1,
-      "no order of the whole crew is workable, so try leaving someone out with --lineup",
-    )
-    expect run_command("yard --lineup Asha").exit_code == 0
-  })
-}
-
-test "a line that's too long for the yard's crew is refused, whoever is in the lineup"
-    with scenarios {
-  (coloring, steps) = each((26_000_000, "26,000,019"), (2_499_982, "2,500,001"))
-  with_tool(() => {
-    write_file("yard", standard_yard_with(coloring))
-    expect run_command("yard --panels 5 {each("", "--lineup Chandra")}")
-      == refused(1, "the line has {steps} steps, and a crew of 4 may have at most 2,500,000")
-  })
-}
-
-test "an order that's too large for the yard's crew is refused, whoever is in the lineup"
-    with scenarios {
-  with_tool(() => {
-    expect run_command("--panels 2500001 {each("--lineup Asha", "")}") == refused(
-      1,
-      "--panels: the order has 2,500,001 panels, and a crew of 4 may have at most 2,500,000",
-    )
-  })
-}
-
-test "the clock is checked first, then steps, then panels, and then the lineup" with scenarios {
-  with_tool(() => {
-    write_file("yard", standard_yard_with(26_000_000))
-    expect run_command("yard --panels 1000000000000 --lineup Zed")
-      == refused(1, "the order could take more seconds than the clock can count")
-    expect run_command("yard --panels 2500001 --lineup Zed")
-      == refused(1, "the line has 26,000,019 steps, and a crew of 4 may have at most 2,500,000")
-    expect run_command("--panels 2500001 --lineup Zed").stderr.contains("--panels")
-    expect run_command("--panels 2500000 --lineup {each("Zed", "Asha,Zed")}")
-      == refused(2, "--lineup: the yard has no painter named Zed")
-  })
-}
-
-test "it's steps that are limited, and not units" with scenarios {
-  with_tool(() => {
-    write_file("yard", "stage lacquering 90000000 in steps of 30000000\npainter Asha 1")
-    expect run_command("yard --panels 1").exit_code == 0
-  })
-}
-
-test "--help lists --absences, and says that it may recommend a shorter lineup" with scenarios {
-  with_tool(() => {
-    help = run_command("--help").stdout
-    expect help.contains("\n  --absences  ")
-    expect help.words()
-      .list()
-      .join(" ")
-      .contains("shorter lineup if it's quicker, even with --lineup")
-  })
-}
-
-// Returns the words of each row in the table under this heading.
-fn rows_under(report: Str, heading: Str) -> List<List<Str>> {
-  lines = report.lines()
-  at = lines.find_where(line => line.trim().starts_with(heading)) else panic("the table is there")
-  size = lines[at..].find_where(line => line.is_empty()) else panic("a blank line follows it")
-  lines[at + 1..at + size].map(line => line.words().list())
-}
-
-fn recommended_in(report: Str) -> List<Str> {
-  rows_under(report, "lineup, first to last")[0][1].split(',').list()
-}
+// --- Absences ---
 
 // Checks a table of absences against a separate run of its lineup, and one for each row.
 fn check_absences(table: Str, lineup: [Str], command: Str) {
   whole = run_command("{command} --lineup={lineup.join(",")}").stdout
-  seconds = seconds_in(rows_under(whole, "lineup, first to last")[0].join(" "))
+  seconds = seconds_in(ranking_rows(whole)[0].join(" "))
   rows = rows_under("{table}\n\n", "without")
   expect rows.map(row => row[0]) == lineup
   for row in rows {
     alone = run_command("{command} --lineup={lineup.filter(name => name != row[0]).join(",")}")
     if alone.exit_code == 0 {
-      ranked = rows_under(alone.stdout, "lineup, first to last")[0]
+      ranked = ranking_rows(alone.stdout)[0]
       expect row[1..row.size - 1] == ranked[2..ranked.size - 1]
       expect row.last() == format.percent(seconds, seconds_in(ranked.join(" ")))
     } else {
@@ -286,7 +313,7 @@ test "if the line is quicker with a painter off, that lineup is recommended" wit
     expect run_command(command).stdout.contains("Recommended: Bilal,Asha, at 9.783 panels")
 
     report = run_command("{command} --absences").stdout
-    expect rows_under(report, "lineup, first to last")[0][..4] == ["1", "Asha", "13m", "20s"]
+    expect ranking_rows(report)[0][..4] == ["1", "Asha", "13m", "20s"]
     expect report.contains("Recommended: Asha, at 45.000 panels an hour.\n")
     expect report.contains("hour.\nIt leaves out Bilal.\n")
     expect rows_under(report, "If one painter is off from Asha,")[1..]
@@ -299,56 +326,18 @@ test "an absence that's slower than the whole ranking doesn't make the report wr
     with scenarios {
   with_tool(() => {
     report = run_command("--absences --top 1").stdout
-    expect rows_under(report, "lineup, first to last")[2][5] == "2.762"
+    expect ranking_rows(report)[2][5] == "2.762"
     expect rows_under(report, "without").any(row => row[4] == "2.514")
     expect report.contains("\nThat's 47.2% more than the worst in the ranking.\n")
   })
 }
 
-// Adds up the words of a time, such as "3h 00m 09s". It's 0 if the line has none.
-fn seconds_in(line: Str) -> Int {
-  var seconds = 0
-  for word in line.words() {
-    for (suffix, unit) in [("h", 3600), ("m", 60), ("s", 1)] {
-      if word.strip_suffix(suffix)?.to_int() is some(count) { seconds += count * unit }
-    }
-  }
+// --- The close-ups ---
 
-  seconds
-}
-
-test "the gain is over the slowest of the lineups that its sentence speaks of" (
-  sketch: model.Sketch,
-) with scenarios {
+test "the worst lineup is only shown up close if there's more than one" with scenarios {
   with_tool(() => {
-    write_file("drawn", yard_text(sketch.yard()))
-    report = run_command("drawn --panels {sketch.panels} --tries 6 {each("", "--absences")}").stdout
-    (figures, _) = report.cut_text("Each row is a panel")
-    (ranking, _) = figures.cut_text("Recommended:")
-    sentence = figures.lines().first_where(line => line.contains("more than the worst")) else return
-
-    // Unless it keeps to the ranking, it speaks of every lineup that's shown.
-    meant = if sentence.contains("ranking") { ranking } else { figures }
-    times = meant.lines().map(line => seconds_in(line)).filter(seconds => seconds > 0).sorted()
-    (best, worst) = (times[0], times[times.size - 1])
-    expect sentence.starts_with("That's {format.percent(worst - best, best)} more")
-  })
-}
-
-test "the report says that every workable order was tried exactly when it was" (
-  sketch: model.Sketch,
-) with scenarios {
-  shop = sketch.yard()
-  count = model.workable_orders(shop, lineups.slowest_first(shop)).size
-  tries = each(1, max(1, count - 1), count, count + 1)
-  with_tool(() => {
-    write_file("drawn", yard_text(shop))
-    report = run_command("drawn --panels 1 --tries {tries} --top {count}").stdout
-    rows = rows_under(report, "lineup, first to last").filter(row => row[0] != "*")
-    is_finished = Set.of(rows.map(row => row[1])).size == count
-    lines = report.lines()
-    expect lines[1].contains("That's every order of the crew") == is_finished
-    expect lines[2] == if is_finished { "" } else { "A larger --tries may find a better one." }
+    expect run_command("pair -l Bilal -l Asha").stdout.contains("RANKED LAST: Bilal\n")
+    expect not run_command("pair -l Bilal").stdout.contains("RANKED LAST")
   })
 }
 
