@@ -229,21 +229,18 @@ test "the best lineup is found, even if it isn't in the first batch" with scenar
   })
 }
 
-test "the gain is over the slowest of the lineups that its sentence speaks of" (
-  sketch: model.Sketch,
-) with scenarios {
+test "the gain is over the slowest lineup in the ranking" (sketch: model.Sketch) with scenarios {
   with_tool(() => {
     write_file("drawn", yard_text(sketch.yard()))
     report = run_command("drawn --panels {sketch.panels} --tries 6 {each("", "--absences")}").stdout
-    (figures, _) = report.cut_text("Each row is a panel")
-    (ranking, _) = figures.cut_text("Recommended:")
-    sentence = figures.lines().first_where(line => line.contains("more than the worst")) else return
-
-    // Unless it keeps to the ranking, it speaks of every lineup that's shown.
-    meant = if sentence.contains("ranking") { ranking } else { figures }
-    times = meant.lines().map(line => seconds_in(line)).filter(seconds => seconds > 0).sorted()
+    sentence = report.lines().first_where(line => line.contains("more than the worst")) else return
+    times = ranking_rows(report)
+      .map(row => seconds_in(row.join(" ")))
+      .filter(seconds => seconds > 0)
+      .sorted()
     (best, worst) = (times[0], times[times.size - 1])
-    expect sentence.starts_with("That's {format.percent(worst - best, best)} more")
+    expect sentence
+      == "That's {format.percent(worst - best, best)} more than the worst in the ranking."
   })
 }
 
