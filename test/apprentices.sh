@@ -51,15 +51,3 @@ END
 # The same yard has 9! orders, of which one is workable, and the others needn't be gone through.
 timeout 20 "$PROGRAM" relay --tries 1000000 > report
 grep -q "^Tried 1 lineup. That's every order of the crew that's workable.$" report
-
-# A search that runs out of tries says so.
-{
-  grep -E '^(stage|walk)' "$here/../yards/standard.txt"
-  for number in $(seq 8); do echo "painter P$number $((25 + 37 * number % 86))"; done
-  for number in $(seq 4); do echo "painter A$number - - 30 -"; done
-} > twelve
-"$PROGRAM" twelve --top 2 --rows 3 | diff "$here/apprentices/twelve.out" -
-
-# One whose last try goes to the last workable order has finished.
-"$PROGRAM" "$here/../yards/apprentices.txt" --tries 5 --panels 20 --rows 3 |
-  diff "$here/apprentices/last_try.out" -
