@@ -10,6 +10,10 @@ pub data Absence { painter: Int, others: Score? }
 // The absences from one lineup. `whole` is how it did with nobody off.
 pub data Table { whole: Score, absences: List<Absence> }
 
+// Whether the recommended lineup did at least as well as it would without any one of its painters.
+// If not, a `shorter` lineup is recommended in its place.
+pub type Outcome = unbeaten(Table) | beaten(original: Table, shorter: Table)
+
 spec fn all_but(lineup: [Int], place: Int) -> [Int] {
   if 0 <= place < lineup.size { lineup[..place] + lineup[place + 1..] } else { lineup }
 }
@@ -24,6 +28,10 @@ spec fn are_absences_of(absences: [Absence], lineup: [Int], yard: Yard) -> Bool 
         score.lineup == all_but(lineup, place) and was_measured(score.lineup, score.seconds)
       }
   }
+}
+
+spec fn Table.is_accurate(self, yard: Yard) -> Bool {
+  are_absences_of(@absences, @whole.lineup, yard)
 }
 
 // Returns the lineup without the painter in this place, if that's workable.
@@ -79,28 +87,48 @@ fn measure(yard: Yard, lineup: Lineup, panels: Positive) -> List<Absence> {
   })
 }
 
-// Returns the recommended lineup's table. A painter can hold the others up, and the recommendation
-// has to be the best that was tried. So if a shorter lineup is quicker, it goes to the top of the
-// ranking, and its own absences are tried in turn. The one that ends up there gets a second table.
-pub fn run(yard: Yard, edit ranked: Ranking, panels: Positive) -> List<Table> {
+fn Table.new(yard: Yard, whole: Score, panels: Positive) -> Table {
+  proved require is_within_limits(yard, panels), is_staffed(whole.lineup, yard.painters.size)
+
+  Table { whole, absences: measure(yard, whole.lineup, panels) }
+}
+
+// Returns the quickest of the shorter lineups, if it beats the whole one. The first wins a tie.
+fn Table.improvement(self) -> Score? {
+  scores = @absences.filter_map(absence => absence.others)
+  quickest = try scores.min_by(score => score.seconds)
+  if quickest.seconds < @whole.seconds { quickest } else { none }
+}
+
+// Tries the recommended lineup without each of its painters. A painter can hold the others up, and
+// the recommendation has to be the best that was tried. So if a shorter lineup is quicker, it goes
+// to the top of the ranking, and its own absences are tried in turn. The lineups on the way are
+// neither asked about nor recommended, so only the first and the last keep their tables.
+pub fn run(yard: Yard, edit ranked: Ranking, panels: Positive) -> Outcome {
   proved require is_within_limits(yard, panels)
   proved require every score in ranked.scores { is_workable(score.lineup, yard) }
 
-  claim result.size == (if ranked == old ranked { 1 } else { 2 })
-    and result[0].whole == (old ranked).recommended()
-    and result[result.size - 1].whole == ranked.recommended()
+  // There's a table for the lineup that was recommended, and a second just if a quicker one now is.
+  claim match result {
+    :unbeaten(table) => table.whole == (old ranked).recommended() and ranked == old ranked
+    :beaten(original, shorter) => original.whole == (old ranked).recommended()
+      and shorter.whole == ranked.recommended()
+      and shorter.whole.seconds < original.whole.seconds
+  }
 
-  claim every table in result { are_absences_of(table.absences, table.whole.lineup, yard) }
+  claim match result {
+    :unbeaten(table) => table.is_accurate(yard)
+    :beaten(original, shorter) => original.is_accurate(yard) and shorter.is_accurate(yard)
+  }
+
   claim before brigade.measure(in_yard, _, order_size) { in_yard == yard and order_size == panels }
 
-  // Nothing that was measured, here or before, was quicker than the recommended lineup.
-  claim ranked.recommended().seconds <= (old ranked).recommended().seconds
+  // Nothing that was measured here was quicker than the recommended lineup.
   claim every brigade.measure(_, _, _) returned found {
     every seconds in found { ranked.recommended().seconds <= seconds }
   }
 
   // The ranking keeps all that it had, and only gains lineups that were measured to be quicker.
-  claim ranked == old ranked or ranked.recommended().seconds < (old ranked).recommended().seconds
   claim every score in old ranked.scores { ranked.scores.has(score) }
   claim every score in ranked.scores {
     is_workable(score.lineup, yard)
@@ -109,9 +137,15 @@ pub fn run(yard: Yard, edit ranked: Ranking, panels: Positive) -> List<Table> {
           and was_measured(score.lineup, score.seconds))
   }
 
-  var tables = List<Table>()
+  original = Table.new(yard, ranked.recommended(), panels)
+  var quicker = original.improvement() else return :unbeaten(original)
   loop {
-    invariant ranked == old ranked or ranked.scores[0].seconds < (old ranked).scores[0].seconds
+    invariant quicker.seconds < ranked.scores[0].seconds <= (old ranked).scores[0].seconds
+    invariant every brigade.measure(_, _, _) returned found {
+      every seconds in found { quicker.seconds <= seconds }
+    }
+
+    invariant is_workable(quicker.lineup, yard) and was_measured(quicker.lineup, quicker.seconds)
     invariant every score in ranked.scores {
       is_workable(score.lineup, yard)
         and ((old ranked.scores).has(score)
@@ -119,13 +153,8 @@ pub fn run(yard: Yard, edit ranked: Ranking, panels: Positive) -> List<Table> {
             and was_measured(score.lineup, score.seconds))
     }
 
-    best = ranked.recommended()
-    absences = measure(yard, best.lineup, panels)
-    scores = absences.filter_map(absence => absence.others)
-    tables.truncate(1)
-    tables.push(Table { whole: best, absences })
-    quickest = scores.min_by(score => score.seconds) else return tables
-    if quickest.seconds >= best.seconds { return tables }
-    ranked.add_best(quickest)
+    ranked.add_best(quicker)
+    shorter = Table.new(yard, ranked.recommended(), panels)
+    quicker = shorter.improvement() else return :beaten(original, shorter)
   }
 }

@@ -13,6 +13,10 @@ fn model_absences(shop: Yard, lineup: Lineup, panels: Int) -> List<Absence> {
   })
 }
 
+fn model_table(shop: Yard, whole: Score, panels: Int) -> Table {
+  Table { whole, absences: model_absences(shop, whole.lineup, panels) }
+}
+
 test "each absence takes as long as the others do in the model" (sketch: Sketch) {
   shop = sketch.yard()
   expect measure(shop, as_listed(shop), sketch.panels)
@@ -41,14 +45,14 @@ test "the tables are for the first and last recommendations, and nothing is quic
 ) {
   shop = sketch.yard()
   var ranked = ranking_of(shop, as_listed(shop), sketch.panels)
-  tables = run(shop, edit ranked, sketch.panels)
+  outcome = run(shop, edit ranked, sketch.panels)
   best = ranked.recommended()
-  var wholes: List<Score> = [ranked.worst()]
-  wholes.push_unique(best)
-  expect tables == wholes.map(whole => Table {
-    whole,
-    absences: model_absences(shop, whole.lineup, sketch.panels),
-  })
+  original = model_table(shop, ranked.worst(), sketch.panels)
+  if best == ranked.worst() {
+    expect outcome == :unbeaten(original)
+  } else {
+    expect outcome == :beaten(original, model_table(shop, best, sketch.panels))
+  }
 
   expect ranked.worst().lineup == as_listed(shop)
   for score in ranked.scores {
@@ -65,19 +69,21 @@ const one_step = "stage lacquering 1\npainter a 1\npainter b 2\npainter c 3"
 test "painters are left out for as long as that's quicker" {
   shop = Yard.parse(one_step)
   var ranked = ranking_of(shop, [0, 1, 2], 4)
-  tables = run(shop, edit ranked, 4)
+  outcome = run(shop, edit ranked, 4)
   expect ranked.scores.map(score => (score.lineup, score.seconds))
     == [([0], 4), ([0, 1], 8), ([0, 1, 2], 12)]
-  expect tables.map(table => table.whole.lineup) == [[0, 1, 2], [0]]
-  expect tables[1].absences == [Absence { painter: 0, others: none }]
+  :beaten(original, shorter) = outcome else panic("a shorter lineup is quicker")
+  expect original.whole.lineup == [0, 1, 2] and shorter.whole.lineup == [0]
+  expect shorter.absences == [Absence { painter: 0, others: none }]
 }
 
 test "a shorter lineup that only ties stays out of the ranking" {
   shop = Yard.parse(one_step)
   var ranked = ranking_of(shop, [1, 0], 4)
-  tables = run(shop, edit ranked, 4)
+  outcome = run(shop, edit ranked, 4)
   expect ranked.scores == [Score { lineup: [1, 0], seconds: 4 }]
-  expect tables.size == 1 and tables[0].absences[0].others == Score { lineup: [0], seconds: 4 }
+  expect outcome is :unbeaten(table)
+    and table.absences[0].others == Score { lineup: [0], seconds: 4 }
 }
 
 test "of quicker lineups that tie, the first that was tried is recommended" {

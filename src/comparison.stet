@@ -1,6 +1,6 @@
 // The part of the report that compares lineups and recommends one.
 import unicode
-import ./absences { Table }
+import ./absences { Outcome, Table }
 import ./brigade { Lineup }
 import ./findings { Extent, Findings }
 import ./format
@@ -90,20 +90,19 @@ pub fn recommendation(
   text
 }
 
-// If there's more than one table, each names its lineup.
-pub fn absence_tables(yard: Yard, tables: [Table], panels: Positive) -> Text {
-  parts: List<Text> = tables.map(table => {
-    from: Text = if tables.size > 1 {
-      " from {lineups.names(yard, table.whole.lineup)}"
-    } else {
-      ""
-    }
+pub fn absence_tables(yard: Yard, outcome: Outcome, panels: Positive) -> Text {
+  match outcome {
+    :unbeaten(table) =>
+      "If one painter is off, and the others keep their order:\n{absence_rows(yard, table, panels)}"
+    :beaten(original, shorter) =>
+      "{named_table(yard, original, panels)}\n{named_table(yard, shorter, panels)}"
+  }
+}
 
-    "If one painter is off{from}, and the others keep their order:\n"
-      + absence_rows(yard, table, panels)
-  })
-
-  parts.join("\n")
+fn named_table(yard: Yard, table: Table, panels: Positive) -> Text {
+  names = lineups.names(yard, table.whole.lineup)
+  "If one painter is off from {names}, and the others keep their order:\n"
+    + absence_rows(yard, table, panels)
 }
 
 fn absence_rows(yard: Yard, table: Table, panels: Positive) -> Text {

@@ -77,7 +77,8 @@ test "an absence shows the others' output as a share of the whole lineup's" {
     Absence { painter: 2, others: Score { lineup: [1, 0], seconds: 3600 } },
   ]
 
-  expect absence_tables(shop, [Table { whole: sample().recommended(), absences }], 10) == """
+  table = Table { whole: sample().recommended(), absences }
+  expect absence_tables(shop, :unbeaten(table), 10) == """
     If one painter is off, and the others keep their order:
     without          time  per hour  output kept
     b          1h 30m 00s     6.667        66.7%

@@ -1,5 +1,5 @@
 // Measures what a run asks for, and keeps what the report needs to know.
-import ./absences { Table }
+import ./absences { Outcome }
 import ./brigade { Lineup, is_within_limits }
 import ./lineups
 import ./plan { Method, Plan }
@@ -18,7 +18,7 @@ pub type Extent =
 pub data Tried { count: Int, extent: Extent }
 
 // The ranking has all that was tried, and any shorter lineups that absences showed to be quicker.
-pub data Findings { tried: Tried, ranking: Ranking, absences: List<Table>? = none }
+pub data Findings { tried: Tried, ranking: Ranking, absences: Outcome? = none }
 
 pub fn Findings.gather(yard: Yard, plan: Plan, panels: Positive, with_absences: Bool) -> Findings {
   require plan.lineups.size >= 1
@@ -41,15 +41,14 @@ pub fn Findings.gather(yard: Yard, plan: Plan, panels: Positive, with_absences: 
   }
 
   // What was tried, and the first choice, are just what they would be without absences.
-  claim last Plan.carry_out returned ranked
-    and result.tried == Tried.new(yard, plan.method, ranked)
-    and result.first_choice() == ranked.recommended().lineup
+  claim last Plan.carry_out returned ranked and result.tried == Tried.new(yard, plan.method, ranked)
+  claim last Plan.carry_out returned ranked and result.first_choice() == ranked.recommended().lineup
 
   // The ranking is the plan's, or with absences, what they left of it.
   claim if with_absences {
-    last absences.run(_, left, _) returned tables
+    last absences.run(_, left, _) returned outcome
       and result.ranking == left
-      and result.absences == tables
+      and result.absences == outcome
   } else {
     last Plan.carry_out returned ranked and result.ranking == ranked and result.absences is none
   }
@@ -58,8 +57,8 @@ pub fn Findings.gather(yard: Yard, plan: Plan, panels: Positive, with_absences: 
 
   var ranking = plan.carry_out(yard, panels)
   tried = Tried.new(yard, plan.method, ranking)
-  tables = if with_absences { absences.run(yard, edit ranking, panels) } else { none }
-  Findings { tried, ranking, absences: tables }
+  outcome = if with_absences { absences.run(yard, edit ranking, panels) } else { none }
+  Findings { tried, ranking, absences: outcome }
 }
 
 pub fn Tried.new(yard: Yard, method: Method, ranking: Ranking) -> Tried {
@@ -79,5 +78,8 @@ pub fn Tried.new(yard: Yard, method: Method, ranking: Ranking) -> Tried {
 
 // The lineup that would be recommended without absences.
 pub fn Findings.first_choice(self) -> Lineup {
-  if @absences is some(tables) { tables[0].whole.lineup } else { @ranking.recommended().lineup }
+  match @absences {
+    none => @ranking.recommended().lineup
+    some(:unbeaten(table)) | some(:beaten(table, _)) => table.whole.lineup
+  }
 }

@@ -47,8 +47,8 @@ pub fn write(yard: Yard, found: Findings, panels: Positive, top: Positive, rows:
     comparison.recommendation(yard, ranking, found.first_choice(), panels),
   ]
 
-  if found.absences is some(tables) {
-    sections.push(comparison.absence_tables(yard, tables, panels))
+  if found.absences is some(outcome) {
+    sections.push(comparison.absence_tables(yard, outcome, panels))
   }
 
   sections.push(chart.key(yard))
