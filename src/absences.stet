@@ -1,5 +1,6 @@
 // Finds what it costs a lineup when one of its painters is off.
-import ./brigade { Lineup, is_staffed, is_within_limits, was_measured }
+import ./brigade { is_within_limits, was_measured }
+import ./lineup { Lineup, is_staffed }
 import ./ranking { Ranking, Score }
 import ./workable { is_workable }
 import ./yard { Positive, Yard }

@@ -1,8 +1,8 @@
 // Says whether a line balanced itself, and how its painters shared the work.
 import unicode
-import ./brigade { Lineup }
 import ./chart
 import ./format
+import ./lineup { Lineup }
 import ./route { Route }
 import ./shift { Stint }
 import ./yard { Yard }

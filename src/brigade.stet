@@ -8,6 +8,7 @@ part seating
 
 import cores
 import ./handshake { Links, Neighbor, Outbox }
+import ./lineup { Lineup, is_staffed }
 import ./route { Route, is_route_of, starting_point, starting_stage, steps_in }
 import ./shift { Place, Shift, is_wired, Stint, Timesheet }
 import ./workable { is_workable }
@@ -18,17 +19,6 @@ import ./yard { Positive, Yard }
 // long line runs fewer together.
 const max_lineups_at_once = 256
 const steps_at_once = 1 << 22
-
-// Indexes into the yard's painters, from the one who starts panels to the one who finishes them.
-pub type Lineup = List<Int> where it.size >= 1
-
-// Everybody in a lineup is one of the crew, and has one place. Otherwise some place would have no
-// thread, and the line would jam.
-pub spec fn is_staffed(lineup: [Int], crew_size: Int) -> Bool {
-  lineup.size <= crew_size and every place, painter in lineup {
-    0 <= painter < crew_size and every earlier in 0..place { lineup[earlier] != painter }
-  }
-}
 
 // A painter hands in a timesheet after their last panel, and no painter reads one.
 port Office {

@@ -3,8 +3,8 @@
 // Each row is a panel and runs the length of the line. Shades repeat in a crew of more than four,
 // so every band starts with a mark, and that's what shows a handover.
 import unicode
-import ./brigade { Lineup }
 import ./format
+import ./lineup { Lineup }
 import ./shift { Stint }
 import ./yard { Positive, Yard }
 

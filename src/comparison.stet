@@ -1,9 +1,9 @@
 // The part of the report that compares lineups and recommends one.
 import unicode
 import ./absences { Outcome, Table }
-import ./brigade { Lineup }
 import ./findings { Extent, Findings }
 import ./format
+import ./lineup { Lineup }
 import ./lineups
 import ./ranking { Ranking, Score }
 import ./yard { Positive, Yard }

@@ -1,6 +1,7 @@
 // Measures what a run asks for, and keeps what the report needs to know.
 import ./absences { Outcome }
-import ./brigade { Lineup, is_within_limits }
+import ./brigade { is_within_limits }
+import ./lineup { Lineup }
 import ./lineups
 import ./plan { Method, Plan }
 import ./ranking { Ranking }

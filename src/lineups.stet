@@ -1,5 +1,5 @@
 // Chooses the lineups to try, and reads and writes them as names.
-import ./brigade { Lineup, is_staffed }
+import ./lineup { Lineup, is_staffed, is_whole_crew }
 import ./workable { Fault, is_workable }
 import ./yard { Painter, Positive, Yard }
 
@@ -25,10 +25,6 @@ pub fn parse(yard: Yard, text: Str) -> Lineup {
 
 pub fn names(yard: Yard, lineup: Lineup) -> Text {
   lineup.map(painter => yard.painters[painter].name).join(",")
-}
-
-pub spec fn is_whole_crew(lineup: [Int], yard: Yard) -> Bool {
-  lineup.size == yard.painters.size and is_staffed(lineup, yard.painters.size)
 }
 
 // Returns the whole crew, from the most seconds per unit to the fewest.

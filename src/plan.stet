@@ -1,6 +1,7 @@
 // Decides which lineups a run tries, and has them measured.
-import ./brigade { Lineup, is_within_limits, was_measured }
-import ./lineups { is_whole_crew }
+import ./brigade { is_within_limits, was_measured }
+import ./lineup { Lineup, is_whole_crew }
+import ./lineups
 import ./ranking { Ranking }
 import ./search
 import ./workable { is_workable }

@@ -1,6 +1,6 @@
 // Ranks the lineups that were tried. They all painted the same order, so the one that took the
 // least time has the highest output. Comparing whole seconds keeps rounding out of the choice.
-import ./brigade { Lineup }
+import ./lineup { Lineup }
 
 pub data Score { lineup: Lineup, seconds: Int }
 

@@ -2,8 +2,8 @@
 //
 // The command never calls this. A proof can't follow threads, so the claims about a whole order are
 // made here, of the same Shifts that the threads run. Only the links are stand-ins.
-import ./brigade { Lineup }
 import ./handshake { Links, Outbox }
+import ./lineup { Lineup }
 import ./order { Turn, every_panel_can_be_taken_on, is_found, joins_up, trail_before }
 import ./route {
   Route, can_work, workable_routes_can_work, day_start, is_route_of, one_yard_is_one_line,

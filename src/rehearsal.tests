@@ -1,4 +1,5 @@
 import random
+import ./brigade
 import ./model { Sketch }
 import ./samples { as_listed }
 

@@ -1,5 +1,5 @@
 // Yards and lineups that the tests of several modules use.
-import ./brigade { Lineup }
+import ./lineup { Lineup }
 import ./yard { Positive, Stage, Yard }
 
 // The whole crew, in the order that the yard lists them.

@@ -1,7 +1,8 @@
 // Looks for better lineups, when there are too many orders to try them all.
 import random
-import ./brigade { Lineup, is_within_limits, was_measured }
-import ./lineups { is_whole_crew, is_workable_order }
+import ./brigade { is_within_limits, was_measured }
+import ./lineup { Lineup, is_whole_crew }
+import ./lineups { is_workable_order }
 import ./ranking { Ranking }
 import ./workable
 import ./yard { Positive, Yard }

@@ -1,5 +1,5 @@
 // Which lineups can work, given the stages that their painters are trained for.
-import ./brigade { Lineup, is_staffed }
+import ./lineup { Lineup, is_staffed }
 import ./yard { Yard }
 
 pub spec fn is_workable(lineup: [Int], yard: Yard) -> Bool {
