@@ -2,7 +2,8 @@
 // with every panel so far, by position in the lineup and then by panel.
 part proofs/order
 
-import ./route { Route, can_work, day_start, is_route_of, share_a_line, steps_of }
+import ./proofs/lineup_routes { can_work, day_start, share_a_line }
+import ./route { Route, is_route_of, steps_of }
 import ./stint {
   Trail, back_at, can_take_on, end_of, is_stint, keeps_to_training, reached_at, start_of,
   takes_its_time,

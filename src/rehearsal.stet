@@ -5,10 +5,10 @@
 import ./handshake { Links, Outbox }
 import ./lineup { Lineup }
 import ./order { Turn, every_panel_can_be_taken_on, is_found, joins_up, trail_before }
-import ./route {
-  Route, can_work, workable_routes_can_work, day_start, is_route_of, one_yard_is_one_line,
-  share_a_line, starting_point,
+import ./proofs/lineup_routes {
+  can_work, workable_routes_can_work, day_start, one_yard_is_one_line, share_a_line,
 }
+import ./route { Route, is_route_of, starting_point }
 import ./shift { Place, Shift, is_wired }
 import ./stint { Panel, Trail, can_take_on }
 import ./workable { is_workable }
