@@ -71,7 +71,7 @@ spec fn did(log: [List<Turn>], position: Int, panel: Int, step: Int) -> Bool {
     and log[position][panel].trail.from <= step < log[position][panel].trail.to()
 }
 
-// Rule 7: a painter only does the steps of stages that they have a pace for.
+// Rule 7 in NOTES.md: a painter only does the steps of stages that they have a pace for.
 pub proof fn nobody_paints_untrained(
   log: [List<Turn>],
   routes: [Route],
@@ -88,7 +88,7 @@ pub proof fn nobody_paints_untrained(
     and painter.first_stage <= painted.stage < painter.first_stage + painter.paces.size
 }
 
-// Rule 8: in a workable lineup, nobody is handed a panel that they can't take on.
+// Rule 8 in NOTES.md: in a workable lineup, nobody is handed a panel that they can't take on.
 pub proof fn every_panel_can_be_taken_on(
   log: [List<Turn>],
   routes: [Route],
@@ -110,7 +110,7 @@ pub proof fn every_panel_can_be_taken_on(
   }
 }
 
-// Rule 1: a panel that the last painter has had has had every step.
+// Rule 1 in NOTES.md: a panel that the last painter has had has had every step.
 pub proof fn no_step_is_missed(log: [List<Turn>], routes: [Route], panel: Int, step: Int) {
   require joins_up(log, routes), has_turn(log, log.size - 1, panel)
   require 0 <= step < routes[log.size - 1].line_end()
@@ -120,7 +120,7 @@ pub proof fn no_step_is_missed(log: [List<Turn>], routes: [Route], panel: Int, s
   was_done_by_then(log, routes, log.size - 1, panel, step)
 }
 
-// Rule 1: no step is done twice on a panel, and each ends before any later one starts.
+// Rule 1 in NOTES.md: no step is done twice on a panel, and each ends before any later one starts.
 pub proof fn steps_go_in_order(
   log: [List<Turn>],
   routes: [Route],
@@ -146,7 +146,8 @@ pub proof fn steps_go_in_order(
   time_moves_on(log[second][panel], routes[second])
 }
 
-// Rule 3: when anybody lets go of a panel, each of its steps has either ended or not begun.
+// Rule 3 in NOTES.md: when anybody lets go of a panel, each of its steps has either ended or not
+// begun.
 pub proof fn no_step_is_interrupted(
   log: [List<Turn>],
   routes: [Route],
@@ -171,7 +172,7 @@ pub proof fn no_step_is_interrupted(
   time_moves_on(log[giver][panel], routes[giver])
 }
 
-// Rule 2: a step only starts on a panel once it has ended on the panel before.
+// Rule 2 in NOTES.md: a step only starts on a panel once it has ended on the panel before.
 pub proof fn no_panel_overtakes(
   log: [List<Turn>],
   routes: [Route],
@@ -226,8 +227,9 @@ spec fn is_past(
     and (boundary < next.trail.from or time < back_at(trail, route, boundary))
 }
 
-// Rule 2: whenever a painter is past a boundary, so is the painter ahead, whether each of them is
-// painting, waiting or walking. This needs a finished order, to know where every walk ends.
+// Rule 2 in NOTES.md: whenever a painter is past a boundary, so is the painter ahead, whether each
+// of them is painting, waiting or walking. This needs a finished order, to know where every walk
+// ends.
 pub proof fn no_painter_overtakes(
   log: [List<Turn>],
   routes: [Route],
@@ -254,8 +256,8 @@ pub proof fn no_painter_overtakes(
   }
 }
 
-// Rule 5: there's only one way for an order to go. Two logs for the same routes agree on every turn
-// that both of them have.
+// Rule 5 in NOTES.md: there's only one way for an order to go. Two logs for the same routes agree
+// on every turn that both of them have.
 pub proof fn logs_agree(
   log: [List<Turn>],
   other: [List<Turn>],

@@ -212,7 +212,8 @@ pub fn Rehearsal.call_on(edit self, position: Size) -> Bool {
   has_moved
 }
 
-// Rule 8: nor does the day end in a panic because somebody has a panel that they can't take on.
+// Rule 8 in NOTES.md: nor does the day end in a panic because somebody has a panel that they can't
+// take on.
 pub proof fn nobody_is_stranded(rehearsal: Rehearsal, position: Int) {
   require rehearsal.can_move(position)
 
@@ -232,7 +233,8 @@ spec fn Rehearsal.is_still(self) -> Bool {
   every position in 0..@shifts.size { not @can_move(position) }
 }
 
-// Rule 5: the line never jams. If nobody can move, everybody has had every panel and gone home.
+// Rule 5 in NOTES.md: the line never jams. If nobody can move, everybody has had every panel and
+// gone home.
 pub proof fn never_jams(rehearsal: Rehearsal, position: Int) {
   require rehearsal.is_still(), 0 <= position < rehearsal.shifts.size
   decreases position
