@@ -4,8 +4,9 @@ import ./absences { Outcome, Table }
 import ./findings { Extent, Findings }
 import ./format
 import ./lineup { Lineup }
-import ./lineups
 import ./ranking { Ranking, Score }
+import ./slowness
+import ./spelling
 import ./yard { Positive, Yard }
 
 const bar_width = 16
@@ -34,7 +35,7 @@ table describe(extent: Extent) -> Str {
 
 // Charts the output of the `top` best lineups, the worst, and the one that goes slowest first.
 pub fn output_chart(yard: Yard, ranking: Ranking, panels: Positive, top: Positive) -> Text {
-  slowest_first = lineups.slowest_first(yard)
+  slowest_first = slowness.slowest_first(yard)
   var rows: List<List<Text>> = [["", "lineup, first to last", "time", "per hour"]]
   var has_skipped = false
   for index, score in ranking.scores {
@@ -47,7 +48,7 @@ pub fn output_chart(yard: Yard, ranking: Ranking, panels: Positive, top: Positiv
     if replace(edit has_skipped, false) { rows.push(["…"]) }
     rows.push([
       "{index + 1}{if is_slowest_first { "*" } else { " " }}",
-      lineups.names(yard, score.lineup),
+      spelling.names(yard, score.lineup),
       format.time(score.seconds),
       format.output(panels, score.seconds),
       format.bar(ranking.recommended().seconds, score.seconds, bar_width),
@@ -66,11 +67,11 @@ pub fn recommendation(
   first_choice: Lineup,
   panels: Positive,
 ) -> Text {
-  claim result.starts_with("Recommended: {lineups.names(yard, ranking.recommended().lineup)}, at ")
+  claim result.starts_with("Recommended: {spelling.names(yard, ranking.recommended().lineup)}, at ")
 
   best = ranking.recommended()
   worst = ranking.worst()
-  var text: Text = "Recommended: {lineups.names(yard, best.lineup)}, at "
+  var text: Text = "Recommended: {spelling.names(yard, best.lineup)}, at "
   text.add("{format.output(panels, best.seconds)} panels an hour.\n")
   left_out = first_choice.filter(painter => not best.lineup.has(painter))
   if not left_out.is_empty() {
@@ -100,7 +101,7 @@ pub fn absence_tables(yard: Yard, outcome: Outcome, panels: Positive) -> Text {
 }
 
 fn named_table(yard: Yard, table: Table, panels: Positive) -> Text {
-  names = lineups.names(yard, table.whole.lineup)
+  names = spelling.names(yard, table.whole.lineup)
   "If one painter is off from {names}, and the others keep their order:\n"
     + absence_rows(yard, table, panels)
 }

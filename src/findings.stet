@@ -1,8 +1,8 @@
 // Measures what a run asks for, and keeps what the report needs to know.
 import ./absences { Outcome }
 import ./brigade { is_within_limits }
+import ./crew_orders
 import ./lineup { Lineup }
-import ./lineups
 import ./plan { Method, Plan }
 import ./ranking { Ranking }
 import ./workable { is_workable }
@@ -64,11 +64,11 @@ pub fn Findings.gather(yard: Yard, plan: Plan, panels: Positive, with_absences: 
 
 pub fn Tried.new(yard: Yard, method: Method, ranking: Ranking) -> Tried {
   tried = ranking.scores.map(score => score.lineup)
-  extent: Extent = if lineups.has_every_order(yard, tried) {
+  extent: Extent = if crew_orders.has_every_order(yard, tried) {
     :every_order
   } else if method is :as_given {
     :only_given
-  } else if lineups.order_not_among(yard, tried) is none {
+  } else if crew_orders.order_not_among(yard, tried) is none {
     :every_workable_order
   } else {
     :out_of_tries

@@ -3,9 +3,9 @@ import io
 import system
 import ./brigade { is_within_limits }
 import ./findings { Findings }
-import ./lineups { BadLineup }
 import ./plan { Plan }
 import ./report
+import ./spelling { BadLineup }
 import ./yard { Invalid, NobodyTrained, Positive, Yard }
 
 const standard_yard: Str = embed "../yards/standard.txt"
@@ -43,7 +43,7 @@ fn refuse_bad_lineup(yard: Yard, bad: BadLineup) -> u8 {
     :unknown(name) => io.report(2, "paintline: --lineup: the yard has no painter named {name}")
     :repeated(name) => io.report(2, "paintline: --lineup: {name} can't be in two places")
     :unworkable(lineup, fault) => {
-      message = "{lineups.names(yard, lineup)} isn't workable: {fault.describe(yard)}"
+      message = "{spelling.names(yard, lineup)} isn't workable: {fault.describe(yard)}"
       io.report(2, "paintline: --lineup: {system.unquoted_line(message)}")
     }
   }

@@ -1,9 +1,11 @@
 // These tests run the real main on a simulated machine.
 import server/scenarios { CommandResult, run_command, write_file }
+import ./crew_orders
 import ./format
 import ./model
 import ./report_reader { ranking_rows, recommended_in, rows_under, seconds_in }
 import ./samples { as_listed, standard_stages, standard_yard_with, yard_text }
+import ./slowness
 
 fn with_tool(scene: fn()) {
   scenarios.run(
@@ -160,7 +162,7 @@ test "the report says that every workable order was tried exactly when it was" (
   sketch: model.Sketch,
 ) with scenarios {
   shop = sketch.yard()
-  count = model.workable_orders(shop, lineups.slowest_first(shop)).size
+  count = model.workable_orders(shop, slowness.slowest_first(shop)).size
   tries = each(1, max(1, count - 1), count, count + 1)
   with_tool(() => {
     write_file("drawn", yard_text(shop))
@@ -214,7 +216,7 @@ test "the best lineup is found, even if it isn't in the first batch" with scenar
     painter p5 15 15 15 15 15 1
     """
   shop = Yard.parse(text)
-  tried = lineups.every_workable_order(shop, 720)
+  tried = crew_orders.every_workable_order(shop, 720)
   times = tried.map(lineup => model.finishing_time(shop, lineup, 12))
   best = times.find_min_by(seconds => seconds) else panic("some were tried")
   expect best >= 512
@@ -224,7 +226,7 @@ test "the best lineup is found, even if it isn't in the first batch" with scenar
     report = run_command("six --panels 12").stdout
     expect report.contains("Tried 720 lineups. That's every order")
     expect report.contains(
-      "Recommended: {lineups.names(shop, tried[best])}, at {format.output(12, times[best])} panels"
+      "Recommended: {spelling.names(shop, tried[best])}, at {format.output(12, times[best])} panels"
     )
   })
 }
@@ -271,7 +273,7 @@ test "--absences answers for the lineup that was asked about, and says all that 
   with_tool(() => {
     write_file("drawn", yard_text(shop))
     command = "drawn --panels {sketch.panels} --tries 6 --top 20"
-    choice = each("", "--lineup {lineups.names(shop, as_listed(shop))}")
+    choice = each("", "--lineup {spelling.names(shop, as_listed(shop))}")
     plain = run_command("{command} {choice}").stdout
     report = run_command("{command} {choice} --absences").stdout
     (asked, recommended) = (recommended_in(plain), recommended_in(report))

@@ -1,9 +1,10 @@
 // Decides which lineups a run tries, and has them measured.
 import ./brigade { is_within_limits, was_measured }
+import ./crew_orders
 import ./lineup { Lineup, is_whole_crew }
-import ./lineups
 import ./ranking { Ranking }
 import ./search
+import ./spelling
 import ./workable { is_workable }
 import ./yard { Positive, Yard }
 
@@ -29,30 +30,30 @@ pub fn Plan.choose(yard: Yard, given: [Text], tries: Positive) -> Plan {
   // that were asked for.
   claim if not given.is_empty() {
     fails or result.method is :as_given and result.lineups.size >= 1
-  } else if lineups.can_try_every_order(yard, tries) {
+  } else if crew_orders.can_try_every_order(yard, tries) {
     succeeds
       and result.method is :every_order
-      and result.lineups == lineups.every_workable_order(yard, tries)
+      and result.lineups == crew_orders.every_workable_order(yard, tries)
   } else {
     succeeds and result.method == :search(tries) and result.lineups == search.opening(yard, tries)
   }
 
   claim if succeeds {
-    every names in given { result.lineups.has(lineups.parse(yard, names)) }
+    every names in given { result.lineups.has(spelling.parse(yard, names)) }
   }
 
   claim if succeeds and not given.is_empty() {
     every lineup in result.lineups {
-      any names in given { lineup == lineups.parse(yard, names) }
+      any names in given { lineup == spelling.parse(yard, names) }
     }
   }
 
   if not given.is_empty() {
     var chosen = List<Lineup>()
-    for names in given { chosen.push_unique(lineups.parse(yard, names)) }
+    for names in given { chosen.push_unique(spelling.parse(yard, names)) }
     Plan { method: :as_given, lineups: chosen }
-  } else if lineups.can_try_every_order(yard, tries) {
-    Plan { method: :every_order, lineups: lineups.every_workable_order(yard, tries) }
+  } else if crew_orders.can_try_every_order(yard, tries) {
+    Plan { method: :every_order, lineups: crew_orders.every_workable_order(yard, tries) }
   } else {
     Plan { method: :search(tries), lineups: search.opening(yard, tries) }
   }

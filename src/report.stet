@@ -4,8 +4,8 @@ import ./brigade { is_within_limits }
 import ./chart
 import ./comparison
 import ./findings { Findings }
-import ./lineups
 import ./ranking { Score }
+import ./spelling
 import ./workable { is_workable }
 import ./yard { Positive, Yard }
 
@@ -70,7 +70,7 @@ fn close_up(subject: Subject, yard: Yard, score: Score, panels: Positive, rows: 
   }
 
   parts: List<Text> = [
-    "{subject.title}: {lineups.names(yard, score.lineup)}\n{balance.verdict(yard, stints)}",
+    "{subject.title}: {spelling.names(yard, score.lineup)}\n{balance.verdict(yard, stints)}",
     chart.handovers(yard, score.lineup, stints, rows),
     balance.shares(yard, score.lineup, stints),
   ]

@@ -1,9 +1,10 @@
 // Looks for better lineups, when there are too many orders to try them all.
 import random
 import ./brigade { is_within_limits, was_measured }
+import ./crew_orders { is_workable_order }
 import ./lineup { Lineup, is_whole_crew }
-import ./lineups { is_workable_order }
 import ./ranking { Ranking }
+import ./slowness
 import ./workable
 import ./yard { Positive, Yard }
 
@@ -18,10 +19,10 @@ pub fn opening(yard: Yard, tries: Positive) -> List<Lineup> {
   claim result.size <= tries
   claim every lineup in result { is_workable_order(lineup, yard) }
 
-  slowest_first = lineups.slowest_first(yard)
+  slowest_first = slowness.slowest_first(yard)
   wanted: List<Lineup> = [slowest_first, slowest_first.reversed()]
   var found = List<Lineup>()
-  for lineup in wanted + lineups.workable_orders(yard, 1) {
+  for lineup in wanted + crew_orders.workable_orders(yard, 1) {
     if found.size < tries and workable.find_fault(yard, lineup) is none {
       found.push_unique(lineup)
     }
@@ -99,7 +100,7 @@ fn next_round(yard: Yard, ranked: Ranking, size: Positive) -> List<Lineup> {
     if round.size == size { return round }
   }
 
-  for order in lineups.workable_orders(yard, scores.size + size) {
+  for order in crew_orders.workable_orders(yard, scores.size + size) {
     if round.size < size and seen.add(order) { round.push(order) }
   }
 
@@ -111,7 +112,7 @@ fn vary(yard: Yard, parent: Lineup, edit rng: random.Rng) -> Lineup {
   claim if is_whole_crew(parent, yard) { is_whole_crew(result, yard) }
 
   (from, to) = (rng.below(parent.size), rng.below(parent.size))
-  if rng.below(2) == 0 { return lineups.moved(yard, parent, from, to) }
+  if rng.below(2) == 0 { return crew_orders.moved(yard, parent, from, to) }
   var swapped: List<Int> = parent
   swapped.swap(from, to)
   swapped

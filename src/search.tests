@@ -12,11 +12,11 @@ test "a search opens with slowest first and then its reverse, as the tries allow
 
 test "a single try goes to the reverse if only that's workable, and otherwise to any that is" {
   pair = model.trained_crew([(0, 1), (2, 3)])
-  expect lineups.slowest_first(pair) == [1, 0]
+  expect slowness.slowest_first(pair) == [1, 0]
   expect opening(pair, 1) == [[0, 1]]
 
   shop = model.trained_crew(apprentices)
-  expect lineups.slowest_first(shop) == [3, 1, 2, 0]
+  expect slowness.slowest_first(shop) == [3, 1, 2, 0]
   expect opening(shop, 1) == [[1, 0, 2, 3]]
 }
 
@@ -27,7 +27,7 @@ test "a search spends its tries on different workable orders, and ranks them all
   tries: Tries,
 ) {
   shop = training.yard()
-  slowest_first = lineups.slowest_first(shop)
+  slowest_first = slowness.slowest_first(shop)
   orders = model.workable_orders(shop, slowest_first)
   first = opening(shop, tries)
   expect first.is_empty() == orders.is_empty()

@@ -1,59 +1,8 @@
-// Chooses the lineups to try, and reads and writes them as names.
-import ./lineup { Lineup, is_staffed, is_whole_crew }
-import ./workable { Fault, is_workable }
-import ./yard { Painter, Positive, Yard }
-
-pub type BadLineup = unknown(Text) | repeated(Text) | unworkable(Lineup, Fault)
-
-// Reads names with commas between them, such as "Bilal,Asha". Painters may be left out.
-pub fn parse(yard: Yard, text: Str) -> Lineup {
-  claim if succeeds { is_workable(result, yard) }
-
-  var lineup = List<Int>()
-  for part in text.split(',') {
-    name = part.trim()
-    painter =
-      yard.painters.find_where(painter => painter.name == name) else fail BadLineup.unknown(name)
-    if lineup.has(painter) { fail BadLineup.repeated(name) }
-    lineup.push(painter)
-  }
-
-  proof pigeonhole_in_range(lineup, painter => painter, 0, yard.painters.size)
-  if workable.find_fault(yard, lineup) is some(fault) { fail BadLineup.unworkable(lineup, fault) }
-  lineup
-}
-
-pub fn names(yard: Yard, lineup: Lineup) -> Text {
-  lineup.map(painter => yard.painters[painter].name).join(",")
-}
-
-// Returns the whole crew, from the most seconds per unit to the fewest.
-pub fn slowest_first(yard: Yard) -> Lineup {
-  claim is_whole_crew(result, yard)
-
-  averages = yard.painters.map(painter => average_pace(yard, painter))
-  var crew = List.filled_by(yard.painters.size, painter => painter)
-  crew.sort_with((one, other) => averages[one].is_slower_than(averages[other]))
-  crew
-}
-
-// It's kept as a fraction, so that rounding can't make or break a tie.
-data AveragePace { seconds: Int, units: Int }
-
-fn AveragePace.is_slower_than(self, other: AveragePace) -> Bool {
-  i128(@seconds) * other.units > i128(other.seconds) * @units
-}
-
-// It's over all the units that the painter is trained for.
-fn average_pace(yard: Yard, painter: Painter) -> AveragePace {
-  var seconds = 0, units = 0
-  for index, stage in yard.stages[painter.first_stage..painter.end_stage()] {
-    seconds += stage.units * painter.paces[index]
-    units += stage.units
-  }
-
-  AveragePace { seconds, units }
-}
+// Lists and counts the orders in which the whole crew can stand.
+import ./lineup { Lineup, is_whole_crew }
+import ./slowness
+import ./workable { is_workable }
+import ./yard { Positive, Yard }
 
 // Returns the order with one painter moved to another place, and those between shifted along.
 pub fn moved(yard: Yard, order: Lineup, from: Int, to: Int) -> Lineup {
@@ -79,8 +28,8 @@ pub fn workable_orders(yard: Yard, limit: Positive) -> List<Lineup> {
   claim every lineup in result { is_workable_order(lineup, yard) }
 
   crew = yard.painters
-  by_last_stage: Lineup =
-    slowest_first(yard).sorted_by(painter => (crew[painter].end_stage(), crew[painter].first_stage))
+  by_last_stage: Lineup = slowness.slowest_first(yard)
+    .sorted_by(painter => (crew[painter].end_stage(), crew[painter].first_stage))
   var found = List<Lineup>()
   complete(yard, by_last_stage, 0, limit, edit found)
   found
@@ -126,7 +75,7 @@ pub fn every_workable_order(yard: Yard, tries: Positive) -> List<Lineup> {
   claim every lineup in result { is_workable_order(lineup, yard) }
 
   var slowness_ranks = List.filled(yard.painters.size, 0)
-  for rank, painter in slowest_first(yard) { slowness_ranks[painter] = rank }
+  for rank, painter in slowness.slowest_first(yard) { slowness_ranks[painter] = rank }
   workable_orders(yard, tries).sorted_by(order => place_in_sequence(order, slowness_ranks))
 }
 

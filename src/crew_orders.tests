@@ -8,37 +8,6 @@ fn crew(size: Int) -> Yard {
   Yard.parse(text)
 }
 
-expect parse(crew(3), "p2, p0") == [2, 0]
-expect parse(crew(3), "p2,p3") fails BadLineup.unknown("p3")
-expect parse(crew(3), "") fails BadLineup.unknown("")
-expect parse(crew(3), "p1,p0,p1") fails BadLineup.repeated("p1")
-expect names(crew(3), [2, 0]) == "p2,p0"
-
-test "slowness is judged over a whole panel, and ties keep the yard's order" {
-  shop = Yard.parse("stage a 1\nstage b 9\npainter x 9 1\npainter y 1 3\npainter z 9 1")
-  expect slowest_first(shop) == [1, 0, 2]
-}
-
-test "slowness is per unit, over the units that a painter is trained for" {
-  shop = Yard {
-    ..Yard.parse("stage a 1\nstage b 9\npainter x 1"),
-    painters: [
-      Painter { name: "x", paces: [2, 2] },
-      Painter { name: "y", first_stage: 1, paces: [2] },
-      Painter { name: "z", paces: [3, 2] },
-      Painter { name: "primer", paces: [3] },
-    ],
-  }
-
-  expect slowest_first(shop) == [3, 2, 0, 1]
-}
-
-test "the smallest difference in pace counts, however large the paces" {
-  pace = 1 << 60
-  shop = Yard.parse("stage a 1\nstage b 6\npainter x {pace}\npainter y {pace + 1} {pace}")
-  expect slowest_first(shop) == [1, 0]
-}
-
 expect every_workable_order(crew(4), 24)[..4]
   == [[0, 1, 2, 3], [1, 0, 2, 3], [0, 2, 1, 3], [0, 1, 3, 2]]
 
@@ -50,12 +19,13 @@ test "every order is tried if the tries allow, each once" {
 
   found = every_workable_order(crew(size), tries)
   expect found.size == count and has_every_order(crew(size), found)
-  expect found == model.workable_orders(crew(size), slowest_first(crew(size)))
+  expect found == model.workable_orders(crew(size), slowness.slowest_first(crew(size)))
 }
 
 test "skipping the unworkable orders leaves the others in the same sequence" (training: Training) {
   shop = training.yard()
-  expect every_workable_order(shop, 720) == model.workable_orders(shop, slowest_first(shop))
+  expect every_workable_order(shop, 720)
+    == model.workable_orders(shop, slowness.slowest_first(shop))
 }
 
 expect can_try_every_order(crew(20), Int.max_value())
@@ -67,7 +37,7 @@ expect moved(crew(4), [0, 1, 2, 3], 0, 2) == [1, 2, 0, 3]
 expect moved(crew(4), [0, 1, 2, 3], 3, 1) == [0, 3, 1, 2]
 
 fn check_workable_orders(shop: Yard) {
-  expected = model.workable_orders(shop, slowest_first(shop))
+  expected = model.workable_orders(shop, slowness.slowest_first(shop))
   expect workable_orders(shop, 720).sorted() == expected.sorted()
   expect workable_orders(shop, 2).size == min(2, expected.size)
 }
@@ -81,7 +51,7 @@ test "whichever workable order is missing from some lineups is found" (
   pick: Size,
 ) {
   shop = training.yard()
-  orders = model.workable_orders(shop, slowest_first(shop)).map(order => Lineup(order))
+  orders = model.workable_orders(shop, slowness.slowest_first(shop)).map(order => Lineup(order))
   expect order_not_among(shop, orders) is none
   if orders.is_empty() { return }
 
