@@ -1,4 +1,5 @@
-// Lists and counts the orders in which the whole crew can stand.
+// Lists and counts the orders in which the whole crew can stand. A permutation is any of them,
+// workable or not.
 import ./lineup { Lineup, is_whole_crew }
 import ./slowness
 import ./workable { is_workable }
@@ -23,7 +24,8 @@ pub spec fn is_workable_order(lineup: [Int], yard: Yard) -> Bool {
 }
 
 // Returns `limit` different workable orders of the whole crew, or all of them if there are fewer.
-pub fn workable_orders(yard: Yard, limit: Positive) -> List<Lineup> {
+// Each place is offered first to the painter whose training ends soonest.
+pub fn workable_by_last_stage(yard: Yard, limit: Positive) -> List<Lineup> {
   claim result.size <= limit
   claim every lineup in result { is_workable_order(lineup, yard) }
 
@@ -68,19 +70,26 @@ fn complete(yard: Yard, order: Lineup, placed: Size, limit: Int, edit found: Lis
 // Returns every workable order of the whole crew. Slowest first is the order that balances itself,
 // so this starts there, and goes on to those that are one swap of neighbors away, then two, and so
 // on. The sequence matters because the first that was tried wins a tie.
-pub fn every_workable_order(yard: Yard, tries: Positive) -> List<Lineup> {
-  require can_try_every_order(yard, tries)
+pub fn workable_by_fewest_swaps(yard: Yard, tries: Positive) -> List<Lineup> {
+  require has_tries_for_every_permutation(yard, tries)
 
   claim result.size <= tries
   claim every lineup in result { is_workable_order(lineup, yard) }
 
   var slowness_ranks = List.filled(yard.painters.size, 0)
   for rank, painter in slowness.slowest_first(yard) { slowness_ranks[painter] = rank }
-  workable_orders(yard, tries).sorted_by(order => place_in_sequence(order, slowness_ranks))
+  workable_by_last_stage(yard, tries).sorted_by(order => place_in_sequence(order, slowness_ranks))
 }
 
-// Counts the swaps of neighbors that lead from slowest first to this order. Of orders that take as
-// many, the first is the one in which the slowest painters have been moved furthest back.
+// Counts the swaps of neighbors that lead from slowest first to this order. There's one for each
+// time that a painter has a slower one ahead. Of orders that take as many, the first is the one in
+// which the second slowest has the most slower painters ahead, then the third slowest, and so on.
+//
+// The painter of rank `r` has from 0 to `r` slower ones ahead, so that count is a digit in base
+// `r + 1`. `tie_break` is the number with those digits, from the slowest painter's to the
+// quickest's, and comparing two such numbers compares their digits in turn. It's negative so that
+// the larger sorts first. Its size is less than the number of permutations, which the tries cover,
+// so it fits.
 fn place_in_sequence(order: Lineup, slowness_ranks: [Int]) -> (Int, Int) {
   var places = List.filled(order.size, 0), swaps = 0, tie_break = 0
   for place, painter in order { places[slowness_ranks[painter]] = place }
@@ -93,27 +102,27 @@ fn place_in_sequence(order: Lineup, slowness_ranks: [Int]) -> (Int, Int) {
   (swaps, tie_break)
 }
 
-// It counts every order, workable or not, and is none if there are more than an Int holds.
-fn order_count(yard: Yard) -> Int? {
+// It's none if there are more than an Int holds.
+fn permutation_count(yard: Yard) -> Int? {
   var count = 1
   for size in 1..=yard.painters.size { count = try count.checked_mul(size) }
   count
 }
 
-pub fn can_try_every_order(yard: Yard, tries: Positive) -> Bool {
-  order_count(yard) is some(count) and count <= tries
+pub fn has_tries_for_every_permutation(yard: Yard, tries: Positive) -> Bool {
+  permutation_count(yard) is some(count) and count <= tries
 }
 
-// Returns whether these lineups, which are all different, include every order of the whole crew.
-pub fn has_every_order(yard: Yard, lineups: [Lineup]) -> Bool {
-  order_count(yard) == lineups.count(lineup => lineup.size == yard.painters.size)
+// Returns whether these lineups, which are all different, include every permutation of the crew.
+pub fn has_every_permutation(yard: Yard, lineups: [Lineup]) -> Bool {
+  permutation_count(yard) == lineups.count(lineup => lineup.size == yard.painters.size)
 }
 
 // Returns a workable order of the whole crew that isn't one of these lineups, if there is one.
-pub fn order_not_among(yard: Yard, lineups: [Lineup]) -> Lineup? {
+pub fn workable_not_among(yard: Yard, lineups: [Lineup]) -> Lineup? {
   claim if result is some(order) { is_workable_order(order, yard) and not lineups.has(order) }
 
   // If there are more orders than lineups, then one more than the lineups is enough to find it.
   seen = Set.of(lineups)
-  workable_orders(yard, lineups.size + 1).first_where(order => not seen.has(order))
+  workable_by_last_stage(yard, lineups.size + 1).first_where(order => not seen.has(order))
 }

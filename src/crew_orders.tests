@@ -8,38 +8,38 @@ fn crew(size: Int) -> Yard {
   Yard.parse(text)
 }
 
-expect every_workable_order(crew(4), 24)[..4]
+expect workable_by_fewest_swaps(crew(4), 24)[..4]
   == [[0, 1, 2, 3], [1, 0, 2, 3], [0, 2, 1, 3], [0, 1, 3, 2]]
 
 test "every order is tried if the tries allow, each once" {
   (size, count) = each((1, 1), (2, 2), (3, 6), (4, 24), (5, 120), (6, 720))
   tries = each(1, 2, 5, 23, 24, 25, 119, 120, Int.max_value())
-  expect can_try_every_order(crew(size), tries) == (tries >= count)
+  expect has_tries_for_every_permutation(crew(size), tries) == (tries >= count)
   if tries < count { return }
 
-  found = every_workable_order(crew(size), tries)
-  expect found.size == count and has_every_order(crew(size), found)
+  found = workable_by_fewest_swaps(crew(size), tries)
+  expect found.size == count and has_every_permutation(crew(size), found)
   expect found == model.workable_orders(crew(size), slowness.slowest_first(crew(size)))
 }
 
 test "skipping the unworkable orders leaves the others in the same sequence" (training: Training) {
   shop = training.yard()
-  expect every_workable_order(shop, 720)
+  expect workable_by_fewest_swaps(shop, 720)
     == model.workable_orders(shop, slowness.slowest_first(shop))
 }
 
-expect can_try_every_order(crew(20), Int.max_value())
-expect not can_try_every_order(crew(21), Int.max_value())
-expect not has_every_order(crew(2), [[0, 1], [1]])
-expect not has_every_order(crew(30), workable_orders(crew(30), 40))
+expect has_tries_for_every_permutation(crew(20), Int.max_value())
+expect not has_tries_for_every_permutation(crew(21), Int.max_value())
+expect not has_every_permutation(crew(2), [[0, 1], [1]])
+expect not has_every_permutation(crew(30), workable_by_last_stage(crew(30), 40))
 
 expect moved(crew(4), [0, 1, 2, 3], 0, 2) == [1, 2, 0, 3]
 expect moved(crew(4), [0, 1, 2, 3], 3, 1) == [0, 3, 1, 2]
 
 fn check_workable_orders(shop: Yard) {
   expected = model.workable_orders(shop, slowness.slowest_first(shop))
-  expect workable_orders(shop, 720).sorted() == expected.sorted()
-  expect workable_orders(shop, 2).size == min(2, expected.size)
+  expect workable_by_last_stage(shop, 720).sorted() == expected.sorted()
+  expect workable_by_last_stage(shop, 2).size == min(2, expected.size)
 }
 
 test "the workable orders are found, each once" (training: Training) {
@@ -52,12 +52,12 @@ test "whichever workable order is missing from some lineups is found" (
 ) {
   shop = training.yard()
   orders = model.workable_orders(shop, slowness.slowest_first(shop)).map(order => Lineup(order))
-  expect order_not_among(shop, orders) is none
+  expect workable_not_among(shop, orders) is none
   if orders.is_empty() { return }
 
   var others = copy orders
   missing = others.remove(pick % orders.size)
-  expect order_not_among(shop, others) == missing
+  expect workable_not_among(shop, others) == missing
 }
 
 test "they're found for every crew of four on four stages" {
@@ -81,8 +81,8 @@ test "they're found for every crew of four on four stages" {
 test "a crew of 256 is settled without trying its orders one by one" {
   var stages = List.filled(127, (0, 0)) + List.filled(127, (3, 3)) + [(0, 2), (0, 1)]
   random.new(1).shuffle(edit stages)
-  expect workable_orders(model.trained_crew(stages), 3).size == 3
+  expect workable_by_last_stage(model.trained_crew(stages), 3).size == 3
 
   stuck = List.filled(127, (0, 0)) + List.filled(127, (3, 3)) + [(0, 1), (1, 1)]
-  expect workable_orders(model.trained_crew(stuck), 3).is_empty()
+  expect workable_by_last_stage(model.trained_crew(stuck), 3).is_empty()
 }

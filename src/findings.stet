@@ -64,11 +64,11 @@ pub fn Findings.gather(yard: Yard, plan: Plan, panels: Positive, with_absences: 
 
 pub fn Tried.new(yard: Yard, method: Method, ranking: Ranking) -> Tried {
   tried = ranking.scores.map(score => score.lineup)
-  extent: Extent = if crew_orders.has_every_order(yard, tried) {
+  extent: Extent = if crew_orders.has_every_permutation(yard, tried) {
     :every_order
   } else if method is :as_given {
     :only_given
-  } else if crew_orders.order_not_among(yard, tried) is none {
+  } else if crew_orders.workable_not_among(yard, tried) is none {
     :every_workable_order
   } else {
     :out_of_tries

@@ -216,7 +216,7 @@ test "the best lineup is found, even if it isn't in the first batch" with scenar
     painter p5 15 15 15 15 15 1
     """
   shop = Yard.parse(text)
-  tried = crew_orders.every_workable_order(shop, 720)
+  tried = crew_orders.workable_by_fewest_swaps(shop, 720)
   times = tried.map(lineup => model.finishing_time(shop, lineup, 12))
   best = times.find_min_by(seconds => seconds) else panic("some were tried")
   expect best >= 512

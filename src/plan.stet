@@ -30,10 +30,10 @@ pub fn Plan.choose(yard: Yard, given: [Text], tries: Positive) -> Plan {
   // that were asked for.
   claim if not given.is_empty() {
     fails or result.method is :as_given and result.lineups.size >= 1
-  } else if crew_orders.can_try_every_order(yard, tries) {
+  } else if crew_orders.has_tries_for_every_permutation(yard, tries) {
     succeeds
       and result.method is :every_order
-      and result.lineups == crew_orders.every_workable_order(yard, tries)
+      and result.lineups == crew_orders.workable_by_fewest_swaps(yard, tries)
   } else {
     succeeds and result.method == :search(tries) and result.lineups == search.opening(yard, tries)
   }
@@ -52,8 +52,8 @@ pub fn Plan.choose(yard: Yard, given: [Text], tries: Positive) -> Plan {
     var chosen = List<Lineup>()
     for names in given { chosen.push_unique(spelling.parse(yard, names)) }
     Plan { method: :as_given, lineups: chosen }
-  } else if crew_orders.can_try_every_order(yard, tries) {
-    Plan { method: :every_order, lineups: crew_orders.every_workable_order(yard, tries) }
+  } else if crew_orders.has_tries_for_every_permutation(yard, tries) {
+    Plan { method: :every_order, lineups: crew_orders.workable_by_fewest_swaps(yard, tries) }
   } else {
     Plan { method: :search(tries), lineups: search.opening(yard, tries) }
   }

@@ -22,7 +22,7 @@ pub fn opening(yard: Yard, tries: Positive) -> List<Lineup> {
   slowest_first = slowness.slowest_first(yard)
   wanted: List<Lineup> = [slowest_first, slowest_first.reversed()]
   var found = List<Lineup>()
-  for lineup in wanted + crew_orders.workable_orders(yard, 1) {
+  for lineup in wanted + crew_orders.workable_by_last_stage(yard, 1) {
     if found.size < tries and workable.find_fault(yard, lineup) is none {
       found.push_unique(lineup)
     }
@@ -100,7 +100,7 @@ fn next_round(yard: Yard, ranked: Ranking, size: Positive) -> List<Lineup> {
     if round.size == size { return round }
   }
 
-  for order in crew_orders.workable_orders(yard, scores.size + size) {
+  for order in crew_orders.workable_by_last_stage(yard, scores.size + size) {
     if round.size < size and seen.add(order) { round.push(order) }
   }
 
