@@ -4,7 +4,7 @@ import ./chart
 import ./format
 import ./lineup { Lineup }
 import ./route { Route }
-import ./shift { Stint }
+import ./shift { Stint, delivered_at }
 import ./yard { Yard }
 
 // A longer cycle wouldn't look like a pattern to anybody on the floor.
@@ -83,7 +83,7 @@ fn sum_up(stints: [Stint], route: Route, units_before: [Int]) -> Day {
 fn units_before_boundaries(yard: Yard) -> List<Int> {
   var units: List<Int> = [0], total = 0
   for stage in yard.stages {
-    for _ in 0..stage.units / stage.step_units {
+    for _ in 0..stage.step_count() {
       total += stage.step_units
       units.push(total)
     }
@@ -107,7 +107,7 @@ fn handover_range(stints: [Stint], units_before: [Int]) -> (Int, Int) {
 pub fn shares(yard: Yard, lineup: Lineup, stints: [List<Stint>]) -> Text {
   units_before = units_before_boundaries(yard)
   panels = stints[0].size
-  seconds = stints[stints.size - 1][panels - 1].gave_at
+  seconds = delivered_at(stints, panels - 1)
   var rows: List<List<Text>> = [
     ["", "painter", "of the work", "painting", "walking", "waiting", "hands over at"],
   ]

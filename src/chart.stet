@@ -5,7 +5,7 @@
 import unicode
 import ./format
 import ./lineup { Lineup }
-import ./shift { Stint }
+import ./shift { Stint, delivered_at }
 import ./yard { Positive, Yard }
 
 const width = 60
@@ -40,7 +40,7 @@ data Column { stage: Int, step: Int }
 // Charts `rows` panels: two thirds from the start of the order, and the rest from its end.
 pub fn handovers(yard: Yard, lineup: Lineup, stints: [List<Stint>], rows: Positive) -> Text {
   columns = columns_of(yard)
-  deliveries = stints[stints.size - 1].map(stint => stint.gave_at)
+  deliveries = List.filled_by(stints[0].size, panel => delivered_at(stints, panel))
   var table: List<List<Text>> = [
     ["", stage_names(yard, columns)],
     ["panel", step_marks(yard, columns), "interval"],
@@ -69,7 +69,7 @@ fn column_at(yard: Yard, index: Int) -> Column {
     }
 
     unit -= stage.units
-    steps_before += stage.units / stage.step_units
+    steps_before += stage.step_count()
   }
 
   panic("a column's middle is on the line")

@@ -5,6 +5,7 @@ import ./chart
 import ./comparison
 import ./findings { Findings }
 import ./ranking { Score }
+import ./shift { delivered_at }
 import ./spelling
 import ./workable { is_workable }
 import ./yard { Positive, Yard }
@@ -65,7 +66,7 @@ fn close_up(subject: Subject, yard: Yard, score: Score, panels: Positive, rows: 
   proved require is_workable(score.lineup, yard), is_within_limits(yard, panels)
 
   stints = brigade.trace(yard, score.lineup, panels)
-  if stints[stints.size - 1][panels - 1].gave_at != score.seconds {
+  if delivered_at(stints, panels - 1) != score.seconds {
     panic("a lineup takes the same time on every run")
   }
 

@@ -84,7 +84,7 @@ pub fn Route.new(yard: Yard, painter: Painter) -> Route {
   first_step = yard.steps_before(painter.first_stage)
   var step_times = List<Positive>(), walk_times: List<Seconds> = [0], units = 0
 
-  // If the system won't grant the memory for a line this long, it says so before any is filled.
+  // A line may have millions of steps, so this saves reallocating the list as it grows.
   walk_times.reserve(yard.step_count())
   for index, stage in yard.stages {
     invariant units == units_in(yard.stages[..index])
@@ -101,7 +101,7 @@ pub fn Route.new(yard: Yard, painter: Painter) -> Route {
     spec first = walk_times.size - 1
     spec steps = steps_of(yard.stages[..=index])
     prove yard.stages[..=index][..index] == yard.stages[..index]
-    step_count = stage.units / stage.step_units
+    step_count = stage.step_count()
     prove steps.size == first + step_count
     prove step_count * stage.step_units == stage.units
     if painter.pace_for(index) is some(pace) {

@@ -8,6 +8,11 @@ import ./yard { Positive }
 // One painter had a panel from one boundary to another, between these two times.
 pub data Stint { from: Int, to: Int, took_at: Int, gave_at: Int }
 
+// Returns when the last painter let go of a panel. A lineup's stints go by place and then by panel.
+pub fn delivered_at(stints: [List<Stint>], panel: Int) -> Int {
+  stints[stints.size - 1][panel].gave_at
+}
+
 // It's signed with the seat that it's from. `stints` is empty unless they were asked for.
 pub data Timesheet { seat: Int, left_at: Int = 0, stints: List<Stint> = [] }
 

@@ -10,6 +10,8 @@ pub type Seconds = Int where it >= 0
 pub data Stage { name: Text, units: Positive, step_units: Positive = 1 }
   where units % step_units == 0
 
+pub fn Stage.step_count(self) -> Int { @units / @step_units }
+
 // A pace is the seconds that a unit of work takes. There's one for each stage that the painter is
 // trained for, and those follow one another from `first_stage`.
 pub data Painter { name: Text, first_stage: Size = 0, paces: List<Positive> } where paces.size >= 1
@@ -30,9 +32,7 @@ pub fn Yard.units(self) -> Int { @stages.sum(stage => Int(stage.units)) }
 
 pub fn Yard.step_count(self) -> Int { @steps_before(@stages.size) }
 
-pub fn Yard.steps_before(self, end: Int) -> Int {
-  @stages[..end].sum(stage => stage.units / stage.step_units)
-}
+pub fn Yard.steps_before(self, end: Int) -> Int { @stages[..end].sum(stage => stage.step_count()) }
 
 pub table Problem   | message: LogLine {
   unknown_line      | "expected a line that starts with stage, painter or walk"
