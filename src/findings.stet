@@ -41,6 +41,9 @@ pub fn Findings.gather(yard: Yard, plan: Plan, panels: Positive, with_absences: 
       and given == ranked
   }
 
+  // Nothing else is measured, so the claims of those two cover every time that's found.
+  claim never uses brigade.measure except [Plan.carry_out, absences.run]
+
   // What was tried, and the first choice, are just what they would be without absences.
   claim last Plan.carry_out returned ranked and result.tried == Tried.new(yard, plan.method, ranked)
   claim last Plan.carry_out returned ranked and result.first_choice() == ranked.recommended().lineup
