@@ -27,8 +27,6 @@ None.
 
 ## Other rules that a user would notice
 - Time is in whole seconds. A single unit of work is never split, so a takeover waits for its end.
-- Output is panels per hour over the whole order, from an empty line to the last delivery. So the
-  best lineup can depend on `--panels`.
 - The day starts with an empty line, and each painter at the start of their first stage, or beside the
   painter behind if that's further on. Getting there takes no time, and doesn't count as walking.
   Only the order's panels are started, and all of them are finished.

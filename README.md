@@ -1,19 +1,34 @@
 # paintline
-Simulates a truck painting yard that works as a bucket brigade. Nobody is assigned a stage. Whoever
-finishes a panel walks back and takes over from the painter behind, who does the same in turn, and
-the first painter starts a new panel. paintline tries lineups of the crew, recommends the one with
-the highest output, and charts where the panels change hands.
+paintline helps a truck painting yard decide in what order its painters should stand on the line.
 
-    stet build
-    tmp/main                            # every lineup of the standard yard
-    tmp/main yards/specialists.txt      # a yard where slowest first isn't best
-    tmp/main yards/apprentices.txt      # a crew who aren't all trained for every stage
-    tmp/main --absences                 # what it costs when each painter is off
-    tmp/main --lineup Chandra,Asha,Dawood,Bilal --lineup Bilal,Dawood,Asha --panels 50 --rows 24
+The yard works as a bucket brigade, in which nobody is assigned a stage. Whoever finishes a panel walks
+back and takes over from the painter behind, who does the same in turn, and the first painter starts a
+new panel. The order in which the painters stand is called a lineup. paintline simulates an order of panels
+for each lineup that it tries, recommends the one with the highest output, and charts where the panels
+change hands.
 
-`--help` lists the options. The report ranks the lineups, and then shows the best and the worst up
-close. Each row here is a panel, each band is one painter's work, and `[==]` is a step that can't be
-interrupted:
+## An example
+Run `stet build` in this folder, which writes the program to tmp/main. If you don't name a yard, it uses
+the standard one, yards/standard.txt, which has four stages and four painters. This command tries every
+lineup of them, lists the best three, and charts six panels:
+
+    $ tmp/main --top 3 --rows 6
+    An order of 200 panels, with 60 units of work on each.
+    Tried 24 lineups. That's every order of the crew.
+
+         lineup, first to last             time  per hour
+     1*  Bilal,Dawood,Asha,Chandra  49h 11m 36s     4.066  ████████████████
+     2   Asha,Bilal,Dawood,Chandra  49h 35m 56s     4.032  ███████████████▊
+     3   Bilal,Asha,Dawood,Chandra  49h 37m 41s     4.030  ███████████████▊
+      …
+    24   Dawood,Chandra,Asha,Bilal  72h 24m 15s     2.762  ██████████▊
+    * slowest first
+
+    Recommended: Bilal,Dawood,Asha,Chandra, at 4.066 panels an hour.
+    That's 47.2% more than the worst in the ranking.
+
+    Each row is a panel, and each band on it is one painter's work, marked with
+    their initial. [==] is a step that can't be interrupted.
 
     RECOMMENDED: Bilal,Dawood,Asha,Chandra
     The handovers settle: in the second half of the order, each stays within 1 unit.
@@ -25,29 +40,86 @@ interrupted:
         2  A▓▓▓▓▓▓▓▓▓▓▓▓▓▓▓▓▓▓▓▓▓▓▓▓▓▓▓▓▓▓▓▓▓▓▓▓▓C█████████████████████   13m 48s
         3  D▒▒▒▒▒▒▒▒▒▒▒▒▒▒▒▒▒▒▒▒▒▒▒▒▒A▓▓▓▓▓▓▓▓▓▓▓▓▓▓C██████████████████   12m 18s
         4  B░░░░░░░░░░░░░░░░░D▒▒▒▒▒▒▒▒▒▒A▓▓▓▓▓▓▓▓▓▓▓▓C█████████████████   11m 24s
-        5  B░░░░░░░░D▒▒▒▒▒▒▒▒▒A▓▓▓▓▓▓▓▓▓▓▓C████████████████████████████   18m 18s
-        6  B░░░░░░░░D▒▒▒▒▒▒▒A▓▓▓▓▓▓▓▓▓▓▓▓▓▓▓▓▓▓▓C██████████████████████   14m 51s
-        7  B░░░░░░░D▒▒▒▒▒▒▒▒▒▒▒▒▒A▓▓▓▓▓▓▓▓▓▓▓▓▓▓C██████████████████████   14m 51s
-        8  B░░░░░░░░░░░D▒▒▒▒▒▒▒▒▒▒A▓▓▓▓▓▓▓▓▓▓▓▓▓▓C█████████████████████   13m 56s
         …
-      197  B░░░░░░░░D▒▒▒▒▒▒▒▒▒▒▒A▓▓▓▓▓▓▓▓▓▓▓▓▓▓▓C██████████████████████   14m 52s
-      198  B░░░░░░░░░D▒▒▒▒▒▒▒▒▒▒▒A▓▓▓▓▓▓▓▓▓▓▓▓▓▓C██████████████████████   14m 15s
       199  B░░░░░░░░░D▒▒▒▒▒▒▒▒▒▒A▓▓▓▓▓▓▓▓▓▓▓▓▓▓▓C██████████████████████   14m 52s
       200  B░░░░░░░░D▒▒▒▒▒▒▒▒▒▒▒A▓▓▓▓▓▓▓▓▓▓▓▓▓▓▓C██████████████████████   14m 52s
+
+    Output over the order, 4 panels to a bar (█ is 4.121 an hour):
+    ▆█████████████████████████████████████████████████
+
+       painter  of the work  painting  walking  waiting  hands over at
+    ░  Bilal          15.9%     97.1%     1.1%     1.8%  units 9 to 10
+    ▒  Dawood         19.3%     94.3%     1.3%     4.4%  units 21 to 22
+    ▓  Asha           26.1%     95.6%     1.7%     2.7%  unit 37
+    █  Chandra        38.6%     94.2%     2.6%     3.2%  the end
+
+    RANKED LAST: Dawood,Chandra,Asha,Bilal
+    The handovers swing: in the second half of the order, one moves by 52 units.
+    From panel 4 on, they repeat every 4 panels.
+
+           |priming|outlining    |coloring                 |lacquering
+    panel  [==][==]········································[==][==][==]    interval
+        1  B███████████████████████████████████████████████████████████  1h 30m 00s
+        2  A▓▓▓▓▓▓▓▓▓▓▓▓▓▓▓▓▓▓▓▓▓▓▓▓▓▓▓▓▓▓▓▓▓▓▓▓▓▓▓▓▓▓▓▓▓▓▓▓▓▓▓▓▓▓▓B███      6m 04s
+        3  C▒▒▒▒▒▒▒▒▒▒▒▒▒▒▒▒▒▒▒▒▒▒▒▒▒▒▒▒▒▒▒▒▒▒▒▒▒▒▒▒▒▒▒▒▒▒▒▒▒▒▒▒▒▒▒B███      6m 04s
+        4  D░░░░░░░░░░░░░░░░░░░░░░░░░░░░░░░░░░░░░░░░░░░░░░░░░░░░░░░B███      6m 04s
+        …
+      199  D░░░C▒▒▒▒▒▒▒▒▒▒▒▒▒▒▒▒▒▒▒▒▒▒▒▒▒▒▒▒▒▒▒▒▒▒▒▒▒▒▒▒▒▒▒▒▒▒▒▒▒▒▒B███      6m 04s
+      200  D░░░░░░░░░░░░░░░░░░░░░░░░░░░░░░░░░░░░░░░░░░░░░░░░░░░░░░░B███      6m 04s
+
+    Output over the order, 4 panels to a bar (█ is 2.776 an hour):
+    ▆█████████████████████████████████████████████████
+
+       painter  of the work  painting  walking  waiting  hands over at
+    ░  Dawood         28.2%     93.6%     1.3%     5.1%  units 4 to 56
+    ▒  Chandra        26.6%     44.1%     1.2%    54.7%  units 9 to 56
+    ▓  Asha           21.3%     52.9%     1.0%    46.1%  units 15 to 56
+    █  Bilal          23.9%     98.9%     1.1%     0.0%  the end
+
+### How to read it
+**The recommendation** is the line that starts with "Recommended". Here Bilal should start the panels and
+Chandra should finish them, with Dawood and then Asha between.
+
+**The ranking** above it lists the best lineups and the worst. "Time" is how long the whole order takes,
+from an empty line to the last delivery, and "per hour" is the panels delivered in an hour over that
+time. So the best lineup can depend on the size of the order. The star marks the lineup that goes from the
+slowest painter to the quickest, which is often the best.
+
+**The close-ups** show the recommended lineup, and then the one that's ranked last.
+- In the chart, each row is a panel, which moves through the stages from left to right. A letter shows
+  where a painter took it, and "interval" is the time since the delivery before. `[==]` is a step that can't
+  be interrupted, and each `·` is work that can change hands after any unit.
+- If the letters fall into columns, as in the first chart, the handovers have settled, and the line has
+  balanced itself. In the second chart they swing, because the others keep catching up with Bilal.
+- The row of bars shows the output from the start of the order to its end.
+- The last table gives each painter's share of the work, how they spent their time, and where they
+  hand panels over, in units of work from the start of the line.
 
 If a stage is too short to get one of the chart's 60 columns, a line after the key says so, as in
 `Too short to show: priming (in steps of 4), outlining.`
 
+## Other runs
+`tmp/main --help` lists all the options. These are the common ones:
+
+| Command | What it does |
+|-|-|
+| `tmp/main yards/specialists.txt` | It reads the yard from a file. In this one, slowest first isn't best. |
+| `tmp/main --panels 50` | It paints an order of 50 panels, in place of 200. |
+| `tmp/main --lineup Chandra,Asha,Dawood,Bilal --lineup Bilal,Dawood,Asha` | It compares just these lineups. |
+| `tmp/main --absences` | It also shows what it costs when each painter is off. |
+
+The exit code is 1 for a mistake in the yard, a run that's too large or a crew with no workable
+order. It's 2 for a wrong option, an unworkable `--lineup` or a file that can't be read.
+
 ## Describing a yard
+A yard is a text file that lists the stages, in order, and the painters. It has these kinds of line:
+
     stage priming 8 in steps of 4   # 8 units of work, in two steps that can't be interrupted
     stage coloring 26               # can change hands after any unit
     painter Asha 54                 # seconds for a unit of work
     painter Bilal 90 40             # or a number for each stage
     painter Imran 60 -              # with - for a stage that they aren't trained for
     walk 1                          # seconds to walk back past a unit (0 if it's left out)
-
-The exit code is 1 for a mistake in the yard, a run that's too large or a crew with no workable
-order, and 2 for a wrong option, an unworkable `--lineup` or a file that can't be read.
 
 ## Apprentices
 A painter's stages have to follow one another. They hold a panel at the end of their last stage until
@@ -61,7 +133,8 @@ of yards/apprentices.txt, for priming, outlining, coloring and lacquering:
 
 Only workable lineups are tried. The first painter has to be trained for the first stage, and the
 last for the last. No stage may lie between one painter's stages and the next one's, and nobody's
-stages may all come before those of anyone behind them. That leaves five of this crew's 24 orders:
+stages may all come before those of anyone behind them. That leaves five of this crew's 24 orders,
+as `tmp/main yards/apprentices.txt` shows:
 
     Tried 5 lineups. That's every order of the crew that's workable.
 
@@ -110,10 +183,12 @@ own lineup, so it can pass 100%. This is from `tmp/main --lineup Dawood,Chandra,
     …
 
 ## Large crews
-If the crew has more orders than `--tries`, paintline searches: it keeps varying the best lineups that
-it has measured, as NOTES.md describes. That may miss the best order. slow/search.sh draws crews of
-eight on the standard yard's stages, with paces from 25 to 110, and compares the default run's output
-with the best of all 40,320 orders. It found this, for 20 crews of each kind:
+If the crew has more orders than `--tries`, which is 720 by default, paintline searches. It keeps varying
+the best lineups that it has measured, as NOTES.md describes. That may miss the best order.
+
+slow/search.sh draws crews of eight on the standard yard's stages, with paces from 25 to 110, and
+compares the default run's output with the best of all 40,320 orders. It found this, for 20
+crews of each kind:
 
 | Crew | Paces | Below the best, on average | At worst | Found the best |
 |-|-|-|-|-|
@@ -140,46 +215,6 @@ from 1, the pace `25 + 37 * i % 86`. These are panels an hour, and the best orde
 So give two such crews more tries before you compare them. Whenever a search leaves a workable order
 untried, the report says "A larger --tries may find a better one."
 
-## How it works
-Each painter is a thread, and keeps their own simulated time. A handover is one exchange between two
-neighbors: the one ahead says when they left each step and turned back, and the one behind works out
-where they meet, and answers with the panel. There's no shared clock, and no lock that the whole
-line uses. A thread works in many lineups at once, so that it seldom has to sleep.
-
-| File in src/ | What it has |
-|-|-|
-| yard.stet | Stages and painters, and how they're read |
-| route.stet | The stages as a row of steps, at one painter's pace |
-| stint.stet | The rules of the line, for one painter and one panel |
-| handshake.stet, shift.stet, brigade.stet | The links between neighbors, a painter's day, and the threads |
-| order.stet, rehearsal.stet, seating.stet, proofs/ | The rules of a whole order, and their proofs. The command runs none of this |
-| workable.stet, lineups.stet | Which lineups can work, and finding those orders of the crew |
-| search.stet, ranking.stet | Which lineups are tried in a large crew, and which is best |
-| absences.stet | The recommended lineup without each of its painters |
-| comparison.stet, chart.stet, balance.stet, format.stet | The report |
-
-## How long it takes
-Most of the time goes on handshakes, and there's one for each pair of neighbors, panel and lineup.
-What one costs depends on whether the painters have cores to themselves, since a painter who isn't
-running holds up both neighbors. These are from a virtual machine with four AMD EPYC cores:
-
-| Run | Cores | Time |
-|-|-|-|
-| The standard yard's 24 lineups, `--panels 100000` | four, idle | about 2 s |
-| | one, idle | about 4 s |
-| | four, each busy with another program | 7 to 12 s |
-| The same, `--panels 2000000` | four, idle | usually about 40 s, and at best 18 s |
-| A search of 720 lineups of 8 painters | four, idle | about 0.5 s |
-| A search of 720 lineups of 256 painters, on 2,050 steps | four, idle | about 8 s |
-| `--absences` for a lineup of those 256 painters | four, idle | about 1 s more |
-
-Absences are tried again each time that a shorter lineup is recommended. With 256 painters given
-fastest first, that happened 56 times on one yard, and took 46 s. On another it happened 255 times,
-which is the most that it can, and took 2 minutes.
-
-A virtual machine's host matters too. Runs were up to eight times slower while it took the cores
-away, which `top` shows as steal. None of this changes the report.
-
 ## How large a run can be
 A yard may have at most 256 painters, which is the most threads that the runtime starts. A run is refused
 at once if it breaks any of these limits, which count all the yard's painters, whatever `--lineup` says:
@@ -197,9 +232,13 @@ panels up to 640 MB. `--rows` has no limit, and a million rows that are printed 
 If the system refuses memory to a run that's within the limits, it ends with exit code 102. A system that
 grants more than it has, as Linux does, may kill the run instead.
 
+A crew also needs about two open files for each painter. After `ulimit -n 256`, 125 painters run, and 126
+end with exit code 102. Raise that limit for a larger crew: `ulimit -n 1024` is enough for 256.
+
 ## What's proved
-The proofs don't rule out a panic or running out of memory. They start from the yard as it was read,
-and stop short of the printed report.
+The rules in this section are proved for every input, and not just for those that a test tries. The
+proofs don't rule out a panic or running out of memory. They start from the yard as it was read, and
+stop short of the printed report.
 
 **The rules of the line** are proved of a rehearsal. That runs the painters' real code without
 threads, one action at a time, in any order. For any yard, workable lineup and number of panels:
@@ -267,3 +306,51 @@ both, and fits on the clock, goes on to choose its lineups.
   which shorter lineup is recommended if several are quicker.
 - Working out the figures, charts and verdicts of the report, who is left out and which stages are too
   short to show, spelling lineups as names, and printing it.
+
+## How long it takes
+Most of the time goes on handshakes, and there's one for each pair of neighbors, panel and lineup.
+What one costs depends on whether the painters have cores to themselves, since a painter who isn't
+running holds up both neighbors. These are from a virtual machine with four AMD EPYC cores:
+
+| Run | Cores | Time |
+|-|-|-|
+| The standard yard's 24 lineups, `--panels 100000` | four, idle | about 2 s |
+| | one, idle | about 4 s |
+| | four, each busy with another program | 7 to 12 s |
+| The same, `--panels 2000000` | four, idle | usually about 40 s, and at best 18 s |
+| A search of 720 lineups of 8 painters | four, idle | about 0.5 s |
+| A search of 720 lineups of 256 painters, on 2,050 steps | four, idle | about 8 s |
+| `--absences` for a lineup of those 256 painters | four, idle | about 1 s more |
+
+Absences are tried again each time that a shorter lineup is recommended. With 256 painters given
+fastest first, that happened 56 times on one yard, and took 46 s. On another it happened 255 times,
+which is the most that it can, and took 2 minutes.
+
+A virtual machine's host matters too. Runs were up to eight times slower while it took the cores
+away, which `top` shows as steal. None of this changes the report.
+
+## How it works
+Each painter is a thread, and keeps their own simulated time. A handover is one exchange between two
+neighbors: the one ahead says when they left each step and turned back, and the one behind works out
+where they meet, and answers with the panel. There's no shared clock, and no lock that the whole
+line uses. A thread works in many lineups at once, so that it seldom has to sleep.
+
+| File in src/ | What it has |
+|-|-|
+| main.stet | The options, the refusals, and the steps of a run |
+| plan.stet, findings.stet, report.stet | Those steps: choosing lineups, measuring them, and laying out the report |
+| yard.stet | Stages and painters, and how they're read |
+| lineup.stet, spelling.stet, workable.stet | What a lineup is, how it's written as names, and whether it can work |
+| slowness.stet, crew_orders.stet | Who is slowest, and the orders in which the whole crew can stand |
+| search.stet, ranking.stet | Which lineups are tried in a large crew, and which is best |
+| absences.stet | The recommended lineup without each of its painters |
+| route.stet | The stages as a row of steps, at one painter's pace |
+| stint.stet | The rules of the line, for one painter and one panel |
+| handshake.stet, shift.stet, brigade.stet | The links between neighbors, a painter's day, and the threads |
+| comparison.stet, chart.stet, balance.stet, format.stet | The parts of the report |
+| order.stet, rehearsal.stet, seating.stet, proofs/ | The rules of a whole order, and their proofs. The command runs none of this |
+| model.tests | A slow, plain model of the line, which the tests compare the program with |
+| samples.tests, report_reader.tests | The yards that the tests share, and their helpers for reading a report |
+
+`stet prove --thorough` proves the claims, and `stet test --thorough --scripts` runs the tests and the
+scripts in test/.
