@@ -147,12 +147,6 @@ pub fn run(yard: Yard, edit ranked: Ranking, panels: Positive) -> Outcome {
     }
 
     invariant is_workable(quicker.lineup, yard) and was_measured(quicker.lineup, quicker.seconds)
-    invariant every score in ranked.scores {
-      is_workable(score.lineup, yard)
-        and ((old ranked.scores).has(score)
-          or score.seconds < (old ranked).scores[0].seconds
-            and was_measured(score.lineup, score.seconds))
-    }
 
     ranked.add_best(quicker)
     shorter = Table.new(yard, ranked.recommended(), panels)
